@@ -1,0 +1,26 @@
+# Notes
+
+## Open questions about the spec
+1. **What is the team's trace format?** SPEC.md gives no sample, so this program defines one: a
+   `fields` line, and then a line for each wake, with its time, its source and `field=value` pairs.
+   If the real format differs, only src/traces has to change. The rule file's
+   `condition -> sources` syntax is ours too.
+2. **What happens to a wake that no rule matches?** Here it's denied, since rules only grant
+   permission, and the report says that no rule matched. The rule `true -> any` allows such wakes.
+3. **Does a rule "need" every field that it names?** Here it does, even if the rest of the condition
+   would settle it. So `lid = "closed" or docked` is undecided for a wake without `docked`.
+   Otherwise a rule could outrank others on the strength of a field that was never recorded.
+4. **When do rules "disagree"?** Here, when one allows this wake's source and another doesn't. Their
+   lists may differ on other sources. All the rules in a conflict count as having decided the wake.
+
+## Rules that must always hold
+1. Every wake gets exactly one verdict, and the blocked list has exactly the wakes that were denied.
+2. Only the most specific matching rules decide a wake, wherever they stand in the file. A rule's
+   specificity is the number of distinct fields that its condition names.
+3. A wake is allowed only if a rule decides it and every rule that decides it allows its source. So
+   a conflict is always denied.
+4. A rule never matches a wake that lacks one of its fields. The wake is reported as undecided for
+   that rule.
+5. A rule that names a field which the trace doesn't declare is refused, with its line number,
+   before any verdict is printed.
+6. A rule is flagged exactly when it decided no wake.
