@@ -1,0 +1,3 @@
+# Wake Policy Auditor
+
+Replays a recorded trace of a laptop's wakes against a file of wake-permission rules.

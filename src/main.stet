@@ -1,0 +1,50 @@
+// The command. It alone touches files and the terminal.
+import cli
+import io
+import syntax
+import system
+import traces
+
+// Checks a recorded trace of wakes.
+data Options {
+  trace_file: cli.FileOrDash,  // the recorded wakes, or - for standard input
+}
+
+Options is cli.Cli { trace_file as "TRACE" }
+
+// The ways that a run can fail. Each one holds the message for the user.
+type Failure = bad_input(Text) | lost_output(Text)
+
+// Reads a file, or standard input if there's no path, and names it in any mistake that `parse`
+// finds.
+fn load<T: Owned>(path: Path?, parse: fn([u8]) -> T fails syntax.Mistake) -> T {
+  contents = io.reader_or_stdin(path).read_all() catch e { fail Failure.bad_input(e.unquoted()) }
+  parse(contents) catch mistake {
+    name = path?.display() else "standard input"
+    fail Failure.bad_input("{name}: line {mistake.line}: {mistake.message}")
+  }
+}
+
+fn run(options: Options) -> u8 {
+  recorded = load(options.trace_file.path(), traces.parse)
+  io.with_stdout(add => add("{recorded.wakes.size.with_noun("wake", "wakes")}\n")) catch e {
+    fail Failure.lost_output("the report is incomplete: {e.text()}")
+  }
+
+  0
+}
+
+// Prints the message on standard error, with any control characters escaped, and returns the code.
+fn report_error(exit_code: u8, message: Str) -> u8 {
+  io.report(exit_code, "wake-audit: {system.unquoted_line(message)}")
+}
+
+fn main() -> u8 {
+  options = cli.read<Options>("wake-audit") catch e { return cli.report(e) }
+  run(options) catch failure {
+    match failure {
+      :bad_input(message) => report_error(2, message)
+      :lost_output(message) => report_error(3, message)
+    }
+  }
+}

@@ -1,0 +1,95 @@
+// What rule files and traces have in common: numbered lines, comments, words and quoted texts.
+pub module
+
+import scan { Scanner }
+
+// Why a file was refused.
+pub data Mistake { line: Int, message: Text }
+
+// A line that's neither blank nor a comment. Numbers start at 1, and count the other lines too.
+pub data Line { number: Int, text: Str }
+
+// A name or a value. Quotes keep it from being read as a keyword or a number.
+pub data Word { text: Text, is_quoted: Bool }
+
+// Reads the words of one line.
+pub type Reader { line_number: Int, scanner: Scanner }
+
+const byte_order_mark: [u8] = [0xef, 0xbb, 0xbf]
+const word_endings = ascii_set(" \t\r,=\"'")
+
+pub fn lines(file: [u8]) -> List<Line> fails Mistake {
+  var found = List<Line>(), number = 0
+  for bytes in (file.strip_prefix(byte_order_mark) else file).split('\n') {
+    number += 1
+    text = bytes.utf8() else fail Mistake { line: number, message: "this line isn't UTF-8" }
+    if not text.is_blank() and not text.trim_start().starts_with("#") {
+      found.push(Line { number, text })
+    }
+  }
+
+  found
+}
+
+pub fn Line.mistake(self, message: Str) -> Mistake { Mistake { line: @number, message } }
+
+pub fn Line.reader(self) -> Reader {
+  Reader { line_number: @number, scanner: scan.new(@text, scan.Comments { line: "#" }) }
+}
+
+pub fn Word.is_keyword(self, keyword: Str) -> Bool {
+  not @is_quoted and @text.equals_no_case_ascii(keyword)
+}
+
+// Skips spaces, and returns whether there's nothing left but a comment.
+pub fn Reader.is_done(edit self) -> Bool { @scanner.skip_to_token() is none }
+
+// Consumes `symbol` if it comes next, with no space before it.
+pub fn Reader.eat(edit self, symbol: Str) -> Bool { @scanner.eat(symbol) }
+
+// Reads a word after any spaces. `wanted` names it in the mistake, if there's none.
+pub fn Reader.word(edit self, wanted: Str) -> Word fails Mistake {
+  _ = @scanner.skip_to_token()
+  @adjacent_word(wanted)
+}
+
+// Reads a word that has no space before it.
+pub fn Reader.adjacent_word(edit self, wanted: Str) -> Word fails Mistake {
+  if @scanner.eat("\"") { return @rest_of_quoted('"') }
+  if @scanner.eat("'") { return @rest_of_quoted('\'') }
+
+  text = @scanner.eat_until_one_of(word_endings)
+  if text.is_empty() { fail @mistake("expected {wanted}") }
+  Word { text, is_quoted: false }
+}
+
+// Reads the rest of the line as one or more words with commas between them.
+pub fn Reader.word_list(edit self, wanted: Str) -> List<Word> fails Mistake {
+  var words = List<Word>()
+  loop {
+    word = @word(wanted)
+    if not @is_done() and @scanner.peek_byte() != ',' {
+      fail @mistake("expected a comma after `{word.text}`. A name with spaces needs quotes")
+    }
+
+    words.push(word)
+    if not @scanner.eat(",") { return words }
+  }
+}
+
+pub fn Reader.mistake(self, message: Str) -> Mistake { Mistake { line: @line_number, message } }
+
+// The escapes are those of a rule's condition, so that a text is spelled alike in both files.
+fn Reader.rest_of_quoted(edit self, quote: Char) -> Word {
+  var text = ""
+  loop {
+    next = @scanner.next() else fail @mistake("expected a closing quote")
+    if next == quote { return Word { text, is_quoted: true } }
+    text.push_char(if next == '\\' { @escaped() } else { next })
+  }
+}
+
+fn Reader.escaped(edit self) -> Char {
+  if @scanner.next() is some(next) and next is '"' | '\'' | '\\' { return next }
+  fail @mistake("expected a quote or a backslash after the backslash")
+}

@@ -1,0 +1,37 @@
+fn list_in(text: Str) -> List<Text> {
+  var reader = Line { number: 7, text }.reader()
+  reader.word_list("a name").map(word => word.text)
+}
+
+test "blank lines and comments are skipped, but counted" {
+  expect lines("# note\n\n  a\n \t\r\n  # note\nb".bytes)
+    == [Line { number: 3, text: "  a" }, Line { number: 6, text: "b" }]
+}
+
+test "a byte-order mark is dropped" {
+  expect lines([0xef, 0xbb, 0xbf, 'a']) == [Line { number: 1, text: "a" }]
+}
+
+test "bytes that aren't UTF-8 are refused with their line" {
+  expect lines(['a', '\n', 0xff]) fails Mistake { line: 2, .. }
+}
+
+test "a list has bare and quoted words" {
+  expect list_in(`a,b , "c, d",'é'`) == ["a", "b", "c, d", "é"]
+  expect list_in("0000:00:14.0\r") == ["0000:00:14.0"]
+}
+
+test "a comment can't start inside a word" {
+  expect list_in(`usb#1, "#2" # a note, with a comma`) == ["usb#1", "#2"]
+}
+
+test "a broken list is refused" {
+  expect list_in(
+    each("", "a,", ",a", "a,,b", "a b", "a=b", `"a`, `"a\`, `"\n"`, `a"b"`)
+  ) fails Mistake { line: 7, .. }
+}
+
+test "any text can be quoted" (text: Text) {
+  escaped = text.replace(`\`, `\\`).replace(`"`, `\"`)
+  expect list_in("\"{escaped}\"") == [text]
+}

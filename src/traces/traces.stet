@@ -1,0 +1,79 @@
+// Reads a recorded trace, which declares its state fields and then has a line for each wake:
+//
+//   fields lid, power, charge
+//   2027-01-06T23:41:07Z alarm lid=closed power=battery charge=81
+pub module
+
+import decimal
+import filters { Record, Value }
+import syntax { Line, Mistake, Word }
+import time
+
+// `text` is the line as it was written. `state` has only the fields that were recorded.
+pub data Wake { line: Int, text: Text, source: Text, state: Record }
+
+pub data Trace { fields: Set<Text>, wakes: List<Wake> }
+
+const expected_declaration =
+  "expected the trace to begin with its fields, as in `fields lid, power`"
+
+pub fn parse(file: [u8]) -> Trace fails Mistake {
+  lines = syntax.lines(file)
+  declaration = lines.first() else fail Mistake { line: 1, message: expected_declaration }
+  fields = parse_fields(declaration)
+  wakes = lines[1..].map(line => parse_wake(line, fields))
+  Trace { fields, wakes }
+}
+
+fn parse_fields(line: Line) -> Set<Text> {
+  var reader = line.reader(), fields = Set<Text>()
+  if not reader.word("`fields`").is_keyword("fields") { fail line.mistake(expected_declaration) }
+
+  for name in reader.word_list("a field's name") {
+    if fields.has(name.text) {
+      fail line.mistake("the field `{name.text}` is declared twice")
+    }
+
+    fields.add(name.text)
+  }
+
+  fields
+}
+
+fn parse_wake(line: Line, fields: Set<Text>) -> Wake {
+  var reader = line.reader(), state = Record()
+  _ = reader.word("the wake's time")
+  source = reader.word("the wake's source after its time")
+  if reader.eat("=") {
+    fail line.mistake("expected a time and a source before the state")
+  }
+
+  while not reader.is_done() {
+    name = reader.word("field=value").text
+    if not reader.eat("=") {
+      fail line.mistake("expected field=value, but found `{name}`")
+    }
+
+    if not fields.has(name) { fail line.mistake("the field `{name}` isn't declared") }
+    if state.has(name) { fail line.mistake("the field `{name}` is given twice") }
+    state[name] = value_of(reader.adjacent_word("a value after `{name}=`"))
+  }
+
+  // A null is a reading that the recorder didn't get. If it were kept, `lid != "closed"` would
+  // match.
+  state.retain((_, value) => value is not :null)
+  Wake { line: line.number, text: line.text.trim(), source: source.text, state }
+}
+
+// A bare word means what it would in a rule's condition, or else it's a text.
+fn value_of(word: Word) -> Value {
+  if word.is_quoted { return :text(word.text) }
+  if word.is_keyword("null") { return :null }
+  if word.is_keyword("true") { return :bool(true) }
+  if word.is_keyword("false") { return :bool(false) }
+  if word.text.to_int() is some(number) { return :int(number) }
+  if decimal.Unbounded.read(word.text) is some(number) { return :decimal(number) }
+  if time.Date.parse(word.text) is some(date) { return :date(date) }
+  if time.parse(word.text) is some(moment) { return :time(moment) }
+  :text(word.text)
+}
