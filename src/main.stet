@@ -1,16 +1,18 @@
 // The command. It alone touches files and the terminal.
 import cli
 import io
+import policy
 import syntax
 import system
 import traces
 
-// Checks a recorded trace of wakes.
+// Checks a file of wake-permission rules against a recorded trace.
 data Options {
+  rule_file: cli.File,         // one `condition -> sources` on each line
   trace_file: cli.FileOrDash,  // the recorded wakes, or - for standard input
 }
 
-Options is cli.Cli { trace_file as "TRACE" }
+Options is cli.Cli { rule_file as "RULES", trace_file as "TRACE" }
 
 // The ways that a run can fail. Each one holds the message for the user.
 type Failure = bad_input(Text) | lost_output(Text)
@@ -27,7 +29,8 @@ fn load<T: Owned>(path: Path?, parse: fn([u8]) -> T fails syntax.Mistake) -> T {
 
 fn run(options: Options) -> u8 {
   recorded = load(options.trace_file.path(), traces.parse)
-  io.with_stdout(add => add("{recorded.wakes.size.with_noun("wake", "wakes")}\n")) catch e {
+  rules = load(options.rule_file.path(), file => policy.parse(file, recorded.fields))
+  io.with_stdout(add => add("rules: {rules.size}, wakes: {recorded.wakes.size}\n")) catch e {
     fail Failure.lost_output("the report is incomplete: {e.text()}")
   }
 

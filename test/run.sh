@@ -2,5 +2,6 @@
 # Tries the built program, $PROGRAM, on real files. It runs in an empty folder.
 set -eu
 
+printf 'true -> any\n' > rules
 printf 'fields lid\n1:00 usb lid=open\n' > trace
-test "$("$PROGRAM" trace)" = '1 wake'
+test "$("$PROGRAM" rules trace)" = 'rules: 1, wakes: 1'

@@ -1,0 +1,74 @@
+const declared: Set<Text> = Set.of(["lid", "power", "charge", "a->b"])
+
+fn rule_of(text: Str) -> Rule { parse(text.bytes, declared)[0] }
+
+fn refusal(file: Str) -> Text {
+  _ = parse(file.bytes, declared) catch mistake { return "{mistake.line}: {mistake.message}" }
+  "accepted"
+}
+
+test "a rule allows the sources that it lists, and no others" {
+  rule = rule_of(`lid = "closed" and power = "battery" -> "power button", alarm  # in a bag`)
+  expect rule.allows(each("power button", "alarm"))
+  expect not rule.allows(each("usb", "Alarm", "power", "in a bag", ""))
+}
+
+test "any and none are keywords unless they're quoted" {
+  expect rule_of(each("true -> any", "true->ANY")).allows("usb")
+  expect not rule_of("true -> none").allows(each("usb", "none"))
+  expect rule_of(`true -> "any", "none"`).sources == :only(["any", "none"])
+}
+
+test "specificity is the number of distinct fields that the condition names" {
+  (condition, specificity) = each(
+    ("true", 0),
+    (`lid = "power"`, 1),
+    ("charge > 5 and charge < 20", 1),
+    ("lid = 1 or `lid` in (2, 3)", 1),
+    ("lid = power", 2),
+    ("lid = 1 or power != null", 2),
+    ("not (lid and (power or 5 < charge))", 3),
+  )
+  expect rule_of("{condition} -> any").specificity() == specificity
+}
+
+test "an arrow inside quotes belongs to the condition" {
+  condition = each(`lid = "->"`, `lid = '"->'`, `lid = "\"->"`, `lid = "\\"`, "`a->b`", "charge>-1")
+  expect rule_of("{condition} -> a->b").sources == :only(["a->b"])
+}
+
+test "a rule keeps its line's number and text" {
+  rules = parse("# policy\r\n\r\n  true -> any\r\nlid -> none".bytes, declared)
+  expect rules.map(rule => (rule.line, rule.text)) == [(3, "true -> any"), (4, "lid -> none")]
+}
+
+test "an undeclared field is refused with its line, wherever the condition names it" {
+  condition = each("dock", "lid = dock", "true or dock = 1", "not dock in ()", "dock = null")
+  expect refusal("# policy\ntrue -> any\n\n{condition} -> any")
+    == "4: `dock` isn't one of the trace's fields (lid, power, charge, a->b). If it's a value, put it in quotes"
+}
+
+test "a condition about a related row is refused" {
+  condition = each("lid.power = 1", "lid.any()", "true or not lid.any(^power)", "^lid", "dock.x")
+  expect refusal("{condition} -> any")
+    == "1: a condition can only name plain state fields, with no `.` or `^`"
+}
+
+test "a bad rule is refused with its line" {
+  (rule, message) = each(
+    ("lid = 1: alarm", "expected `condition -> sources`, with the arrow outside any quotes"),
+    ("lid = \"a -> any", "expected `condition -> sources`, with the arrow outside any quotes"),
+    ("  lid == 1 -> any", "in the condition, expected one = and not two at byte 7"),
+    ("-> any", "in the condition, the filter is blank. To let every row through, write true"),
+    ("lid ->", "expected a wake source, `any` or `none`"),
+    ("lid -> power button", "expected a comma after `power`. A name with spaces needs quotes"),
+    ("lid -> alarm, none", "`any` and `none` can't be listed with other sources"),
+    ("lid -> any, alarm", "`any` and `none` can't be listed with other sources"),
+  )
+  expect refusal("true -> any\n{rule}") == "2: {message}"
+}
+
+test "a condition that's nested too deeply is refused" {
+  expect refusal("{"(not ".repeat(100_000)}lid{")".repeat(100_000)} -> any")
+    .starts_with("1: in the")
+}
