@@ -2,11 +2,13 @@
 import cli
 import io
 import policy
+import report
 import syntax
 import system
 import traces
+import policy/audits
 
-// Checks a file of wake-permission rules against a recorded trace.
+// Replays a recorded trace of wakes against a file of wake-permission rules.
 data Options {
   rule_file: cli.File,         // one `condition -> sources` on each line
   trace_file: cli.FileOrDash,  // the recorded wakes, or - for standard input
@@ -30,7 +32,8 @@ fn load<T: Owned>(path: Path?, parse: fn([u8]) -> T fails syntax.Mistake) -> T {
 fn run(options: Options) -> u8 {
   recorded = load(options.trace_file.path(), traces.parse)
   rules = load(options.rule_file.path(), file => policy.parse(file, recorded.fields))
-  io.with_stdout(add => add("rules: {rules.size}, wakes: {recorded.wakes.size}\n")) catch e {
+  audit = audits.replay(rules, recorded.wakes)
+  io.with_stdout(add => report.write(audit, add)) catch e {
     fail Failure.lost_output("the report is incomplete: {e.text()}")
   }
 

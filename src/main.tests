@@ -1,5 +1,5 @@
 // These tests run the real main on a simulated machine.
-import server/scenarios { CommandResult, run_command }
+import server/scenarios { CommandResult, run_command, start_command }
 
 fn with_files(rule_text: Str, trace_text: Str, scene: fn()) {
   files = [("rules", rule_text.bytes), ("trace", trace_text.bytes)]
@@ -10,9 +10,23 @@ fn refused(message: Str) -> CommandResult {
   CommandResult { exit_code: 2, stderr: "wake-audit: {message}\n" }
 }
 
-test "the rules and the wakes are counted" with scenarios {
-  with_files("true -> any", "fields lid\n1:00 usb lid=open\n", () => {
-    expect run_command("rules trace") == CommandResult { stdout: "rules: 1, wakes: 1\n" }
+const example_rules: Str = embed "../examples/laptop.rules"
+const example_trace: Str = embed "../examples/night.trace"
+const example_report: Str = embed "../examples/night.report"
+
+test "the example gives its report, from a file or from standard input" with scenarios {
+  with_files(example_rules, example_trace, () => {
+    expected = CommandResult { stdout: example_report }
+    expect run_command("rules trace") == expected
+    expect run_command("rules -", input: example_trace) == expected
+  })
+}
+
+test "a reader that goes away ends the tool with 141" with scenarios {
+  with_files(example_rules, example_trace, () => {
+    process = start_command("rules trace")
+    process.close_output()
+    expect process.wait_for_exit(1m) == 141
   })
 }
 

@@ -1,0 +1,7 @@
+# condition -> the wake sources that are allowed under it
+lid = "open" -> any
+lid = "closed" -> power_button, alarm, usb
+lid = "closed" and power = "battery" -> power_button, alarm
+lid = "closed" and charge < 10 -> power_button
+lid = "closed" and docked -> any
+power = "battery" -> power_button, keyboard

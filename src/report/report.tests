@@ -1,0 +1,36 @@
+import traces
+
+// Returns the lines of the report on wakes that follow a declaration on line 1.
+fn report_on(rule_lines: [Str], wake_lines: [Str]) -> List<Text> {
+  recorded = traces.parse("fields lid, power, charge\n{wake_lines.join("\n")}".bytes)
+  rules = policy.parse(rule_lines.join("\n").bytes, recorded.fields)
+  var output = List<u8>()
+  write(audits.replay(rules, recorded.wakes), bytes => output.extend(bytes))
+  output.utf8_lossy().lines().map(line => copy line)
+}
+
+test "rules that agree are all shown" {
+  expect report_on(["lid -> usb", "power -> any"], ["1:00 usb lid=true power=true"])[..4] == [
+    "Verdicts: 1 wake",
+    "  allowed  trace line 2: 1:00 usb lid=true power=true",
+    "           by rule line 1: lid -> usb",
+    "           by rule line 2: power -> any",
+  ]
+}
+
+test "each undecided rule is shown with its reason" {
+  rules = ["lid and charge and power -> any", "charge < 20 -> any"]
+  expect report_on(rules, ["1:00 usb charge=low"])[1..5] == [
+    "  denied   trace line 2: 1:00 usb charge=low",
+    "           no rule matches",
+    "           undecided for rule line 1: the wake lacks lid, power",
+    "           undecided for rule line 2: it compares values of different types",
+  ]
+}
+
+test "control characters in either file don't reach the terminal" {
+  expect report_on(["true -> none # \rallowed"], ["1:00\tusb\u{1b}[2K"])[1..3] == [
+    "  denied   trace line 2: 1:00 usb\u{fffd}[2K",
+    "           by rule line 1: true -> none # \u{fffd}allowed",
+  ]
+}
