@@ -10,3 +10,7 @@ Verdicts: 4 wakes
            equally specific rules disagree:
              allowed by rule line 4: lid = "closed" and power = "battery" -> power_button, alarm
              denied by rule line 5: lid = "closed" and charge < 10 -> power_button
+
+Wakes that the policy would have blocked: 2
+  trace line 4: 2027-01-07T01:17Z usb lid=closed power=battery charge=38
+  trace line 5: 2027-01-07T05:30Z alarm lid=closed power=battery charge=7 docked=false

@@ -9,6 +9,7 @@ import traces
 import policy/audits
 
 // Replays a recorded trace of wakes against a file of wake-permission rules.
+// Exits with 1 if the rules would have blocked a wake, and with 2 if a file is refused.
 data Options {
   rule_file: cli.File,         // one `condition -> sources` on each line
   trace_file: cli.FileOrDash,  // the recorded wakes, or - for standard input
@@ -37,7 +38,7 @@ fn run(options: Options) -> u8 {
     fail Failure.lost_output("the report is incomplete: {e.text()}")
   }
 
-  0
+  if audit.blocked().is_empty() { 0 } else { 1 }
 }
 
 // Prints the message on standard error, with any control characters escaped, and returns the code.

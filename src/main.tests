@@ -16,9 +16,17 @@ const example_report: Str = embed "../examples/night.report"
 
 test "the example gives its report, from a file or from standard input" with scenarios {
   with_files(example_rules, example_trace, () => {
-    expected = CommandResult { stdout: example_report }
+    expected = CommandResult { exit_code: 1, stdout: example_report }
     expect run_command("rules trace") == expected
     expect run_command("rules -", input: example_trace) == expected
+  })
+}
+
+test "the exit code is 0 if no wake is blocked" with scenarios {
+  with_files("true -> any", each("fields lid", "fields lid\n1:00 usb"), () => {
+    result = run_command("rules trace")
+    expect result.exit_code == 0
+    expect result.stdout.contains("would have blocked: 0\n")
   })
 }
 

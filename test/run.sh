@@ -16,7 +16,7 @@ expect_exit() {
   fi
 }
 
-expect_exit 0 "$PROGRAM" "$examples/laptop.rules" "$examples/night.trace"
+expect_exit 1 "$PROGRAM" "$examples/laptop.rules" "$examples/night.trace"
 diff "$examples/night.report" out
 
 printf 'true -> any\nfan = "on" -> none\n' > bad.rules

@@ -13,10 +13,30 @@ pub type Audit {
 }
   // Every wake gets exactly one verdict, which is the one that the rules give it.
   claim @decisions.size == @wakes.size
-  claim every at, wake in @wakes { @decisions[at] == decide(@rules, wake) }
+  claim every at, wake in @wakes {
+    @decisions[at].verdict.is_allowed == decisions.is_permitted(@rules, wake)
+  }
 
 pub fn replay(rules: [Rule], wakes: [Wake]) -> Audit {
   claim identical(result.rules, rules) and identical(result.wakes, wakes)
+  claim every at, wake in wakes { result.decisions[at] == decide(rules, wake) }
 
   Audit { rules, wakes, decisions: wakes.map(wake => decide(rules, wake)) }
+}
+
+// Returns the positions of the wakes that the policy would have blocked, in order.
+pub fn Audit.blocked(self) -> List<Size> {
+  claim every at in result { at < @wakes.size }
+  claim every at, wake in @wakes { result.has(at) == not decisions.is_permitted(@rules, wake) }
+  claim every later in 1..result.size { result[later - 1] < result[later] }
+
+  var found = List<Size>()
+  for at, decision in @decisions {
+    invariant every listed in found { listed < at and not @decisions[listed].verdict.is_allowed }
+    invariant every done in 0..at { @decisions[done].verdict.is_allowed or found.has(done) }
+
+    if not decision.verdict.is_allowed { found.push(at) }
+  }
+
+  found
 }

@@ -13,6 +13,8 @@ const indent = "           "
 // Passes the report to `add` a line at a time, since it can be far longer than the trace.
 pub fn write<E>(audit: Audit, add: fn([u8]) fails E) fails E {
   write_verdicts(audit, line => add(printable(line)))
+  add("\n")
+  write_blocked(audit, line => add(printable(line)))
 }
 
 fn write_verdicts<E>(audit: Audit, print: fn(Str) fails E) fails E {
@@ -24,6 +26,12 @@ fn write_verdicts<E>(audit: Audit, print: fn(Str) fails E) fails E {
     for line in reasons(audit.rules, wake, decision) { print(indent + line) }
     for line in undecided_notes(audit.rules, wake, decision) { print(indent + line) }
   }
+}
+
+fn write_blocked<E>(audit: Audit, print: fn(Str) fails E) fails E {
+  blocked = audit.blocked()
+  print("Wakes that the policy would have blocked: {blocked.size}")
+  for at in blocked { print("  {wake_label(audit.wakes[at])}") }
 }
 
 fn reasons(rules: [Rule], wake: Wake, decision: Decision) -> List<Text> {

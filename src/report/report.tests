@@ -34,3 +34,15 @@ test "control characters in either file don't reach the terminal" {
     "           by rule line 1: true -> none # \u{fffd}allowed",
   ]
 }
+
+test "every kind of denial is listed as blocked, even twice over" {
+  wakes = ["1 usb lid=true", "2 alarm lid=true", "3 usb lid=true power=true", "4 usb", "4 usb"]
+  lines = report_on(["lid -> usb", "power -> none"], wakes)
+  start = lines.find("Wakes that the policy would have blocked: 4") else panic("no heading")
+  expect lines[start + 1..start + 5] == [
+    "  trace line 3: 2 alarm lid=true",
+    "  trace line 4: 3 usb lid=true power=true",
+    "  trace line 5: 4 usb",
+    "  trace line 6: 4 usb",
+  ]
+}
