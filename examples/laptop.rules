@@ -4,4 +4,3 @@ lid = "closed" -> power_button, alarm, usb
 lid = "closed" and power = "battery" -> power_button, alarm
 lid = "closed" and charge < 10 -> power_button
 lid = "closed" and docked -> any
-power = "battery" -> power_button, keyboard

@@ -14,3 +14,9 @@ Verdicts: 4 wakes
 Wakes that the policy would have blocked: 2
   trace line 4: 2027-01-07T01:17Z usb lid=closed power=battery charge=38
   trace line 5: 2027-01-07T05:30Z alarm lid=closed power=battery charge=7 docked=false
+
+Rules that never decided a wake: 2
+  rule line 3: lid = "closed" -> power_button, alarm, usb
+    matched 3 wakes, but gave way to more specific rules
+  rule line 6: lid = "closed" and docked -> any
+    matched 0 wakes; undecided for 1 wake

@@ -16,6 +16,11 @@ pub type Audit {
   claim every at, wake in @wakes {
     @decisions[at].verdict.is_allowed == decisions.is_permitted(@rules, wake)
   }
+  claim every at, wake in @wakes {
+    every rule_at, rule in @rules {
+      @decisions[at].deciders.has(rule_at) == decisions.decides(rule, @rules, wake)
+    }
+  }
 
 pub fn replay(rules: [Rule], wakes: [Wake]) -> Audit {
   claim identical(result.rules, rules) and identical(result.wakes, wakes)
@@ -39,4 +44,31 @@ pub fn Audit.blocked(self) -> List<Size> {
   }
 
   found
+}
+
+// Returns the positions of the rules that never decided a wake, in order.
+pub fn Audit.idle_rules(self) -> List<Size> {
+  claim every at in result { at < @rules.size }
+  claim every at in 0..@rules.size {
+    result.has(at) == every decision in @decisions { not decision.deciders.has(at) }
+  }
+
+  // Nobody is told to drop a rule that settles one of their wakes.
+  claim every at in result {
+    every wake in @wakes { not decisions.decides(@rules[at], @rules, wake) }
+  }
+
+  var found = List<Size>()
+  for at in 0..@rules.size {
+    invariant every listed in found { listed < at and not @has_decided(listed) }
+    invariant every done in 0..at { @has_decided(done) or found.has(done) }
+
+    if not @has_decided(at) { found.push(at) }
+  }
+
+  found
+}
+
+fn Audit.has_decided(self, rule_at: Size) -> Bool {
+  @decisions.any(decision => decision.deciders.has(rule_at))
 }

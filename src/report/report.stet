@@ -15,10 +15,12 @@ pub fn write<E>(audit: Audit, add: fn([u8]) fails E) fails E {
   write_verdicts(audit, line => add(printable(line)))
   add("\n")
   write_blocked(audit, line => add(printable(line)))
+  add("\n")
+  write_idle_rules(audit, line => add(printable(line)))
 }
 
 fn write_verdicts<E>(audit: Audit, print: fn(Str) fails E) fails E {
-  print("Verdicts: {audit.wakes.size.with_noun("wake", "wakes")}")
+  print("Verdicts: {count_wakes(audit.wakes.size)}")
   for at, wake in audit.wakes {
     decision = audit.decisions[at]
     verdict = if decision.verdict.is_allowed { "allowed" } else { "denied " }
@@ -32,6 +34,26 @@ fn write_blocked<E>(audit: Audit, print: fn(Str) fails E) fails E {
   blocked = audit.blocked()
   print("Wakes that the policy would have blocked: {blocked.size}")
   for at in blocked { print("  {wake_label(audit.wakes[at])}") }
+}
+
+fn write_idle_rules<E>(audit: Audit, print: fn(Str) fails E) fails E {
+  idle = audit.idle_rules()
+  print("Rules that never decided a wake: {idle.size}")
+  for at in idle {
+    print("  {rule_label(audit.rules[at])}")
+    print("    {why_idle(audit, at)}")
+  }
+}
+
+fn why_idle(audit: Audit, rule_at: Size) -> Text {
+  matched = audit.decisions.count(decision => decision.fits[rule_at] is :matches)
+  undecided =
+    audit.decisions.count(decision => decision.fits[rule_at] is :lacks_field | :cannot_compare)
+
+  var why = "matched {count_wakes(matched)}"
+  if matched > 0 { why.add(", but gave way to more specific rules") }
+  if undecided > 0 { why.add("; undecided for {count_wakes(undecided)}") }
+  why
 }
 
 fn reasons(rules: [Rule], wake: Wake, decision: Decision) -> List<Text> {
@@ -65,6 +87,8 @@ fn undecided_notes(rules: [Rule], wake: Wake, decision: Decision) -> List<Text> 
 
   notes
 }
+
+fn count_wakes(count: Int) -> Text { count.with_noun("wake", "wakes") }
 
 fn wake_label(wake: Wake) -> Text { "trace line {wake.line}: {wake.text}" }
 

@@ -46,3 +46,29 @@ test "every kind of denial is listed as blocked, even twice over" {
     "  trace line 6: 4 usb",
   ]
 }
+
+test "a rule that has only been in a conflict has still decided" {
+  expect report_on(["lid -> usb", "power -> none"], ["1 usb lid=true power=true"]).last()
+    == "Rules that never decided a wake: 0"
+}
+
+test "an idle rule's note counts its matches and its undecided wakes" {
+  wakes = ["1 usb lid=true charge=5", "2 usb charge=low", "3 usb", "4 usb charge=50"]
+  expect report_on(["charge < 9 -> any", "lid and charge < 9 -> any"], wakes).last_items(3) == [
+    "Rules that never decided a wake: 1",
+    "  rule line 1: charge < 9 -> any",
+    "    matched 1 wake, but gave way to more specific rules; undecided for 2 wakes",
+  ]
+}
+
+test "with no wakes, every rule is flagged" {
+  expect report_on(["true -> any"], []) == [
+    "Verdicts: 0 wakes",
+    "",
+    "Wakes that the policy would have blocked: 0",
+    "",
+    "Rules that never decided a wake: 1",
+    "  rule line 1: true -> any",
+    "    matched 0 wakes",
+  ]
+}
