@@ -1,5 +1,5 @@
 // These tests run the real main on a simulated machine.
-import server/scenarios { CommandResult, run_command, start_command }
+import server/scenarios { CommandResult, run_command, start_command, write_file }
 
 fn with_files(rule_text: Str, trace_text: Str, scene: fn()) {
   files = [("rules", rule_text.bytes), ("trace", trace_text.bytes)]
@@ -52,5 +52,31 @@ test "a rule with an undeclared field is refused, and nothing is audited" with s
     expect run_command("rules trace") == refused(
       "rules: line 3: `closed` isn't one of the trace's fields (lid). If it's a value, put it in quotes"
     )
+  })
+}
+
+// Changes one byte of a file, or cuts the file off there.
+fn damaged(file: Str, position: u16, new_byte: u8?) -> List<u8> {
+  var bytes = copy file.bytes
+  at = Int(position) % bytes.size
+  if new_byte is some(byte) { bytes[at] = byte } else { bytes.truncate(at) }
+  bytes
+}
+
+test "a damaged file is audited, or refused with a line number and no report" (
+  is_in_rules: Bool,
+  position: u16,
+  new_byte: u8?,
+) with scenarios {
+  with_files(example_rules, example_trace, () => {
+    (name, file) = if is_in_rules { ("rules", example_rules) } else { ("trace", example_trace) }
+    write_file("{name}", damaged(file, position, new_byte))
+    result = run_command("rules trace")
+    if result.exit_code == 2 {
+      expect result.stdout == "" and result.stderr.contains(": line ")
+    } else {
+      expect result.exit_code == if result.stdout.contains("\n  denied ") { 1 } else { 0 }
+      expect result.stderr == "" and result.stdout.starts_with("Verdicts: ")
+    }
   })
 }

@@ -1,0 +1,25 @@
+#!/bin/sh
+# Audits 100,000 wakes, which is years of them, against 102 rules. It runs in an empty folder.
+set -eu
+
+# Each charge level has a rule that allows only the alarm. The last rule never matches.
+awk 'BEGIN {
+  print "true -> any"
+  for (charge = 0; charge < 100; charge++) print "lid = \"closed\" and charge = " charge " -> alarm"
+  print "power = \"solar\" -> none"
+}' > rules
+
+awk 'BEGIN {
+  print "fields lid, power, charge"
+  for (n = 0; n < 100000; n++) {
+    print n, (n < 25000 ? "usb" : "alarm"), "lid=closed power=battery charge=" n % 100
+  }
+}' > trace
+
+code=0
+"$PROGRAM" rules trace > out || code=$?
+test "$code" = 1
+test "$(grep -c '^  allowed ' out)" = 75000
+test "$(grep -c '^  denied ' out)" = 25000
+test "$(grep -c '^  trace line ' out)" = 25000
+grep -qx 'Rules that never decided a wake: 2' out
