@@ -90,6 +90,6 @@ fn Reader.rest_of_quoted(edit self, quote: Char) -> Word {
 }
 
 fn Reader.escaped(edit self) -> Char {
-  if @scanner.next() is some(next) and next is '"' | '\'' | '\\' { return next }
+  if @scanner.next() is some(next) and next is '"' | '\'' | '`' | '\\' { return next }
   fail @mistake("expected a quote or a backslash after the backslash")
 }

@@ -47,6 +47,12 @@ test "a quoted value is always a text" {
   expect recorded("\"{word}\"") == Value.text(word)
 }
 
+test "a quoted value has the escapes of a condition" {
+  literal = each(`"a\"b"`, `'a\'b'`, `"a\\b"`, "'a\\`b'")
+  :compare(_, _, :value(expected)) = filters.parse("x = {literal}") else panic("not a comparison")
+  expect recorded(literal) == expected
+}
+
 test "a null isn't recorded" { expect recorded("null") is none }
 
 test "a bad declaration is refused" {
