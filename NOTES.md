@@ -24,3 +24,17 @@
 5. A rule that names a field which the trace doesn't declare is refused, with its line number,
    before any verdict is printed.
 6. A rule is flagged exactly when it decided no wake.
+
+## Other rules
+- A field recorded as `null` counts as lacking. So `lid = null` never matches.
+- A rule is also undecided if its answer depends on comparing different types, as `charge < 20` does
+  for `charge=low`.
+- An undecided rule doesn't hold up the verdict, which comes from the rules that do match.
+- Names of fields and sources are case-sensitive, as is `=` on texts. Keywords aren't, and nor are
+  `contains`, `starts_with` and `like`.
+- Traces don't declare their sources, so a misspelled source in a rule is loaded and allows nothing.
+- A wake's time is any one word. It's only shown, and wakes are reported in the trace's order.
+- A trace is refused if it declares a field twice, or a wake repeats a field or has an undeclared one.
+- A condition is refused if it uses `.` or `^` to reach a related row, or nests more than 100 deep.
+- The first mistake stops the run, with its file and line, and no report. The trace is read first.
+- Both files have to be UTF-8. The report shows a tab as a space, and another control character as U+FFFD.

@@ -1,3 +1,83 @@
 # Wake Policy Auditor
 
-Replays a recorded trace of a laptop's wakes against a file of wake-permission rules.
+Replays a recorded trace of a laptop's wakes against a file of wake-permission rules. It prints each
+wake's verdict with the rules that decided it, lists the wakes that the policy would have blocked,
+and flags the rules that never decided anything.
+
+    stet build
+    tmp/main examples/laptop.rules examples/night.trace
+
+That prints:
+
+    Verdicts: 4 wakes
+      allowed  trace line 2: 2027-01-06T18:02Z keyboard lid=open power=ac charge=96 docked=false
+               by rule line 2: lid = "open" -> any
+      allowed  trace line 3: 2027-01-06T23:41Z alarm lid=closed power=battery charge=41 docked=false
+               by rule line 4: lid = "closed" and power = "battery" -> power_button, alarm
+      denied   trace line 4: 2027-01-07T01:17Z usb lid=closed power=battery charge=38
+               by rule line 4: lid = "closed" and power = "battery" -> power_button, alarm
+               undecided for rule line 6: the wake lacks docked
+      denied   trace line 5: 2027-01-07T05:30Z alarm lid=closed power=battery charge=7 docked=false
+               equally specific rules disagree:
+                 allowed by rule line 4: lid = "closed" and power = "battery" -> power_button, alarm
+                 denied by rule line 5: lid = "closed" and charge < 10 -> power_button
+
+    Wakes that the policy would have blocked: 2
+      trace line 4: 2027-01-07T01:17Z usb lid=closed power=battery charge=38
+      trace line 5: 2027-01-07T05:30Z alarm lid=closed power=battery charge=7 docked=false
+
+    Rules that never decided a wake: 2
+      rule line 3: lid = "closed" -> power_button, alarm, usb
+        matched 3 wakes, but gave way to more specific rules
+      rule line 6: lid = "closed" and docked -> any
+        matched 0 wakes; undecided for 1 wake
+
+Give `-` as the trace to read it from standard input. The exit code is 0 if no wake is blocked, 1 if
+any is, 2 if the command line or a file is refused, and 3 if the report couldn't be written.
+
+## The rule file
+Each line is `condition -> sources`, as in [examples/laptop.rules](examples/laptop.rules):
+
+    lid = "closed" and power = "battery" -> power_button, alarm
+
+- A condition compares state fields by `=`, `!=`, `<`, `<=`, `>`, `>=`, `in (…)`, `contains`,
+  `starts_with` or `like`, and joins those by `and`, `or`, `not` and parentheses. Texts go in
+  quotes. `docked` by itself means `docked = true`, and `true` matches every wake.
+- The sources are a list of names, or `any`, or `none`. Quote a name that has spaces.
+
+A rule's specificity is the number of distinct fields that its condition names. Only the most
+specific matching rules decide a wake, and it's allowed if they all allow its source. It's denied if
+they disagree, or if no rule matches. A rule is undecided for a wake that lacks one of its fields,
+and doesn't count as a match.
+
+## The trace
+The first line declares the state fields. Each later one is a wake: its time, its source and its
+state, as in [examples/night.trace](examples/night.trace):
+
+    fields lid, power, charge, docked
+    2027-01-07T01:17Z usb lid=closed power=battery charge=38
+
+A value is a number, `true`, `false`, a date or an RFC 3339 time if it looks like one, and otherwise
+a text. Quote a text that has spaces, commas, quotes or `=`, or that looks like one of the others.
+
+In both files, blank lines are skipped, and `#` at the start of a word begins a comment.
+
+The audit is held in memory. A million wakes against 100 rules took about 7 seconds and 800 MB.
+
+## What's proved
+For any rules and wakes, once they've been read:
+- Every wake gets exactly one verdict, and the blocked list has each denied wake once, and no other.
+- The rules that decide a wake are exactly the most specific ones that match it.
+- A wake is allowed exactly when some rule decides it and all that do allow its source. A matching
+  rule that leaves the source out only ever gives way to a more specific one.
+- A rule is undecided for a wake that lacks one of its fields, and never matches it.
+- A rule is flagged exactly when it decided no wake.
+- No rule that's loaded has a field that the trace doesn't declare.
+
+These take a rule's fields, and the truth of its condition, as given. Finding which fields a
+condition names is only tested, and conditions are evaluated by Stet's `filters` library.
+
+## What's only tested
+Reading both files, the line numbers in errors, the printed report and the exit codes. Beside the
+examples, the tests compare the whole report with a plain model on generated rules and traces,
+damage the input files, and run 100,000 wakes through the built program.
