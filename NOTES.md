@@ -12,6 +12,8 @@
    Otherwise a rule could outrank others on the strength of a field that was never recorded.
 4. **When do rules "disagree"?** Here, when one allows this wake's source and another doesn't. Their
    lists may differ on other sources. All the rules in a conflict count as having decided the wake.
+5. **Is 100 levels of nesting enough for a condition?** SPEC.md gives no limit, but the `filters`
+   parser has that one, counting each `not` and parenthesis. A deeper rule is refused with its line.
 
 ## Rules that must always hold
 1. Every wake gets exactly one verdict, and the blocked list has exactly the wakes that were denied.
@@ -34,7 +36,9 @@
   `contains`, `starts_with` and `like`.
 - Traces don't declare their sources, so a misspelled source in a rule is loaded and allows nothing.
 - A wake's time is any one word. It's only shown, and wakes are reported in the trace's order.
-- A trace is refused if it declares a field twice, or a wake repeats a field or has an undeclared one.
-- A condition is refused if it uses `.` or `^` to reach a related row, or nests more than 100 deep.
+- A trace is refused if it declares a field twice, or a wake repeats a field or has an undeclared
+  one.
+- A condition is refused if it uses `.` or `^` to reach a related row.
 - The first mistake stops the run, with its file and line, and no report. The trace is read first.
-- Both files have to be UTF-8. The report shows a tab as a space, and another control character as U+FFFD.
+- Both files have to be UTF-8. The report shows a tab as a space, and another control character as
+  U+FFFD.

@@ -52,6 +52,15 @@ fn Condition.mentions(self) -> List<Field> {
   }
 }
 
+// Counts each `not` and each parenthesis around the deepest part, as `written` writes them.
+fn Condition.depth(self) -> Int {
+  match self {
+    :always | :equals(_, _) => 0
+    :negated(inner) => 2 + inner.depth()
+    :both(left, right) | :either(left, right) => 1 + max(left.depth(), right.depth())
+  }
+}
+
 fn Condition.holds(self, wake: ModelWake) -> Bool {
   match self {
     :always => true
@@ -129,6 +138,11 @@ fn wakes_counted(count: Int) -> Text {
 }
 
 fn expected_result(rules: [ModelRule], wakes: [ModelWake]) -> CommandResult {
+  if rules.find_where(rule => rule.condition.depth() > 100) is some(at) {
+    message = "in the condition, the filter is nested more than 100 deep"
+    return CommandResult { exit_code: 2, stderr: "wake-audit: rules: line {at + 1}: {message}\n" }
+  }
+
   var verdicts = "", blocked = List<Text>(), idle = List<Text>()
   for at, wake in wakes {
     label = "trace line {at + 2}: {wake.written()}\n"

@@ -68,7 +68,13 @@ test "a bad rule is refused with its line" {
   expect refusal("true -> any\n{rule}") == "2: {message}"
 }
 
-test "a condition that's nested too deeply is refused" {
-  expect refusal("{"(not ".repeat(100_000)}lid{")".repeat(100_000)} -> any")
-    .starts_with("1: in the")
+fn nested(opening: Str, times: Size) -> Text {
+  "{opening.repeat(times)}lid{")".repeat(times)} -> any"
+}
+
+test "a condition can nest 100 deep, and no deeper" {
+  expect refusal(each(nested("(lid or power and ", 100), nested("(not ", 50))) == "accepted"
+  expect refusal(
+    each(nested("(lid or power and ", 101), nested("(not ", 51), nested("(not ", 100_000))
+  ) == "1: in the condition, the filter is nested more than 100 deep"
 }
