@@ -30,7 +30,7 @@
 ## Other rules
 - A field recorded as `null` counts as lacking. So `lid = null` never matches.
 - A rule is also undecided if its answer depends on comparing different types, as `charge < 20` does
-  for `charge=low`.
+  for `charge=low`. `a in (x, y)` means `a = x or a = y`, so the order of its values doesn't matter.
 - An undecided rule doesn't hold up the verdict, which comes from the rules that do match.
 - Names of fields and sources are case-sensitive, as is `=` on texts. Keywords aren't, and nor are
   `contains`, `starts_with` and `like`.

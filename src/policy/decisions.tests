@@ -62,3 +62,22 @@ test "a rule is undecided if it compares values of different types" {
   expect decided([each("charge < 20 -> any", "charge != 20 -> any")], "usb charge=low")
     == Decision { verdict: :no_match, fits: [:cannot_compare], deciders: [] }
 }
+
+test "the order of a list doesn't matter, even if its values have different types" {
+  list = each(`(0, "empty")`, `("empty", 0)`, `(true, 0.0, 2027-01-06, "empty")`)
+  (state, inside, outside) = each(
+    ("charge=0", Fit.matches, Fit.does_not_match),
+    ("charge=empty", Fit.matches, Fit.does_not_match),
+    ("charge=50", Fit.cannot_compare, Fit.cannot_compare),
+  )
+  rules = ["charge in {list} -> none", "false or true and charge not in {list} -> none"]
+  expect decided(rules.map(rule => rule[..]), "usb {state}").fits == [inside, outside]
+}
+
+test "the deepest condition that loads can be evaluated" {
+  deepest = "(lid or power and ".repeat(100) + `lid or power and charge not in (0, "empty")`
+  expect decided(
+    ["{deepest}{")".repeat(100)} -> any"],
+    "usb lid=false power=true charge=empty",
+  ).fits == [:does_not_match]
+}

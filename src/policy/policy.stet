@@ -5,6 +5,7 @@ pub module
 
 import filters { Filter }
 import syntax { Line, Mistake }
+import ./conditions
 
 pub type Sources = any_source | only(List<Text>)
 
@@ -59,11 +60,12 @@ fn parse_rule(line: Line) -> Rule {
   at = find_arrow(line.text) else fail line.mistake(
     "expected `condition {arrow} sources`, with the arrow outside any quotes"
   )
-  condition = filters.parse(line.text[..at]) catch e {
+  written = filters.parse(line.text[..at]) catch e {
     fail line.mistake("in the condition, {e.public_message()}")
   }
 
-  fields = named_fields(condition)
+  condition = conditions.expand_mixed_lists(written)
+  fields = conditions.named_fields(condition)
     else fail line.mistake("a condition can only name plain state fields, with no `.` or `^`")
   sources = parse_sources(Line { ..line, text: line.text[at + arrow.size..] })
   Rule { line: line.number, text: line.text.trim(), condition, fields, sources }
@@ -84,21 +86,6 @@ fn find_arrow(text: Str) -> Size? {
   }
 
   none
-}
-
-// Returns none if the condition reaches for a related row, which a wake's state never has.
-fn named_fields(condition: Filter) -> Set<Text>? {
-  paths = try condition.paths()
-  if has_relation(condition) { return none }
-  Set.of(paths.flat_map(path => path))
-}
-
-fn has_relation(condition: Filter) -> Bool {
-  match condition {
-    :all_of(parts) | :any_of(parts) | :none_of(parts) => parts.any(has_relation)
-    :compare(_, _, _) | :one_of(_, _) | :is_null(_) => false
-    :exists(_, _) => true
-  }
 }
 
 fn parse_sources(after_arrow: Line) -> Sources {
