@@ -35,10 +35,12 @@
 - Names of fields and sources are case-sensitive, as is `=` on texts. Keywords aren't, and nor are
   `contains`, `starts_with` and `like`.
 - Traces don't declare their sources, so a misspelled source in a rule is loaded and allows nothing.
-- A wake's time is any one word. It's only shown, and wakes are reported in the trace's order.
-- A trace is refused if it declares a field twice, or a wake repeats a field or has an undeclared
-  one.
+- A wake's time is any one word but `fields`. It's only shown, and wakes are reported in the trace's
+  order.
+- A trace is refused if it has a second `fields` line or declares a field twice, or if a wake repeats
+  a field or has an undeclared one.
 - A condition is refused if it uses `.` or `^` to reach a related row.
 - The first mistake stops the run, with its file and line, and no report. The trace is read first.
+- Lines end at LF or CR LF. A CR by itself is a space, so it doesn't end a comment.
 - Both files have to be UTF-8. The report shows a tab as a space, and another control character as
   U+FFFD.

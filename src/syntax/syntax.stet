@@ -16,16 +16,15 @@ pub data Word { text: Text, is_quoted: Bool }
 pub type Reader { line_number: Int, scanner: Scanner }
 
 const byte_order_mark: [u8] = [0xef, 0xbb, 0xbf]
-const word_endings = ascii_set(" \t\r,=\"'")
+const word_endings = ascii_set(" \t\r\u{c},=\"'")
 
 pub fn lines(file: [u8]) -> List<Line> fails Mistake {
   var found = List<Line>(), number = 0
   for bytes in (file.strip_prefix(byte_order_mark) else file).split('\n') {
     number += 1
     text = bytes.utf8() else fail Mistake { line: number, message: "this line isn't UTF-8" }
-    if not text.is_blank() and not text.trim_start().starts_with("#") {
-      found.push(Line { number, text })
-    }
+    (before_comment, _) = text.cut('#')
+    if not before_comment.is_blank() { found.push(Line { number, text }) }
   }
 
   found

@@ -8,6 +8,11 @@ test "blank lines and comments are skipped, but counted" {
     == [Line { number: 3, text: "  a" }, Line { number: 6, text: "b" }]
 }
 
+test "a comment can be indented by anything that a blank line may hold" {
+  blank = each("\t", "\u{b}", "\u{c}", "\u{a0}", "\u{feff}")
+  expect lines("a\n{blank}\n{blank}# note".bytes) == [Line { number: 1, text: "a" }]
+}
+
 test "a byte-order mark is dropped" {
   expect lines([0xef, 0xbb, 0xbf, 'a']) == [Line { number: 1, text: "a" }]
 }
@@ -19,6 +24,11 @@ test "bytes that aren't UTF-8 are refused with their line" {
 test "a list has bare and quoted words" {
   expect list_in(`a,b , "c, d",'é'`) == ["a", "b", "c, d", "é"]
   expect list_in("0000:00:14.0\r") == ["0000:00:14.0"]
+}
+
+test "a word ends at any space that's skipped before one" {
+  space = each(" ", "\t", "\r", "\u{c}")
+  expect list_in("{space}a{space},{space}b{space}") == ["a", "b"]
 }
 
 test "a comment can't start inside a word" {

@@ -42,7 +42,10 @@ fn parse_fields(line: Line) -> Set<Text> {
 
 fn parse_wake(line: Line, fields: Set<Text>) -> Wake {
   var reader = line.reader(), state = Record()
-  _ = reader.word("the wake's time")
+  if reader.word("the wake's time").is_keyword("fields") {
+    fail line.mistake("a trace declares its fields only once")
+  }
+
   source = reader.word("the wake's source after its time")
   if reader.eat("=") {
     fail line.mistake("expected a time and a source before the state")

@@ -61,6 +61,12 @@ test "a bad declaration is refused" {
   expect refusal("fields lid, lid") == "1: the field `lid` is declared twice"
 }
 
+test "a second declaration, as in two traces joined together, isn't read as a wake" {
+  declaration = each("fields lid", "FIELDS lid, power")
+  expect refusal("{declaration}\n1:00 usb\n{declaration}\n2:00 usb")
+    == "3: a trace declares its fields only once"
+}
+
 test "a bad wake is refused with its line" {
   (wake, message) = each(
     ("1:00", "expected the wake's source after its time"),
