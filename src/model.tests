@@ -2,41 +2,92 @@
 // The world is small, so that rules often match and tie.
 import server/scenarios { CommandResult, run_command }
 import ./main
+import ./model_values { Comparison, Value, compared }
 
-type Field = lid | power | dock
+// The first three are always true or false, and the last two can hold a value of any kind.
+type Field = lid | power | dock | charge | mode
 type Source = alarm | usb
+
+type Operand = field(Field) | value(Value)
+type Values = List<Value> where it.size <= 4
 
 type Condition =
   | always
   | equals(Field, Bool)
+  | alone(Field)
+  | is_null(Field)
+  | compares(Operand, Comparison, Operand)
+  | listed(Field, Values)
   | negated(Condition)
   | both(Condition, Condition)
   | either(Condition, Condition)
 
 data ModelRule { condition: Condition, allows_alarm: Bool, allows_usb: Bool }
-data ModelWake { source: Source, lid: Bool?, power: Bool?, dock: Bool? }
 
-fn ModelWake.reading(self, field: Field) -> Bool? {
+// With `has_nulls`, the fields that the wake lacks are written as nulls.
+data ModelWake {
+  source: Source,
+  lid: Bool? = none,
+  power: Bool? = none,
+  dock: Bool? = none,
+  charge: Value? = none,
+  mode: Value? = none,
+  has_nulls: Bool = false,
+}
+
+fn truth(is_true: Bool) -> Value {
+  if is_true { :yes } else { :no }
+}
+
+fn ModelWake.reading(self, field: Field) -> Value? {
   match field {
-    :lid => @lid
-    :power => @power
-    :dock => @dock
+    :lid => @lid.map(truth)
+    :power => @power.map(truth)
+    :dock => @dock.map(truth)
+    :charge => @charge
+    :mode => @mode
   }
 }
 
 fn ModelWake.written(self) -> Text {
   var line = "0:00 {@source.name}"
   for field in Field.all {
-    if @reading(field) is some(value) { line.add(" {field.name}={value}") }
+    if @reading(field) is some(value) {
+      line.add(" {field.name}={value.in_trace()}")
+    } else if @has_nulls {
+      line.add(" {field.name}=null")
+    }
   }
 
   line
+}
+
+fn Operand.written(self) -> Text {
+  match self {
+    :field(field) => field.name
+    :value(value) => value.in_rule()
+  }
+}
+
+fn Operand.mentions(self) -> List<Field> {
+  if self is :field(field) { [field] } else { [] }
+}
+
+fn Operand.value_in(self, wake: ModelWake) -> Value {
+  match self {
+    :field(field) => wake.reading(field) else panic("the model looks for lacking fields first")
+    :value(value) => value
+  }
 }
 
 fn Condition.written(self) -> Text {
   match self {
     :always => "true"
     :equals(field, value) => "{field.name} = {value}"
+    :alone(field) => field.name
+    :is_null(field) => "{field.name} = null"
+    :compares(left, comparison, right) => "{left.written()} {comparison.symbol} {right.written()}"
+    :listed(field, values) => "{field.name} in ({values.map(value => value.in_rule()).join(", ")})"
     :negated(inner) => "not ({inner.written()})"
     :both(left, right) => "({left.written()}) and ({right.written()})"
     :either(left, right) => "({left.written()}) or ({right.written()})"
@@ -46,7 +97,8 @@ fn Condition.written(self) -> Text {
 fn Condition.mentions(self) -> List<Field> {
   match self {
     :always => []
-    :equals(field, _) => [field]
+    :equals(field, _) | :alone(field) | :is_null(field) | :listed(field, _) => [field]
+    :compares(left, _, right) => left.mentions() + right.mentions()
     :negated(inner) => inner.mentions()
     :both(left, right) | :either(left, right) => left.mentions() + right.mentions()
   }
@@ -55,20 +107,35 @@ fn Condition.mentions(self) -> List<Field> {
 // Counts each `not` and each parenthesis around the deepest part, as `written` writes them.
 fn Condition.depth(self) -> Int {
   match self {
-    :always | :equals(_, _) => 0
+    :always | :equals(_, _) | :alone(_) | :is_null(_) | :compares(_, _, _) | :listed(_, _) => 0
     :negated(inner) => 2 + inner.depth()
     :both(left, right) | :either(left, right) => 1 + max(left.depth(), right.depth())
   }
 }
 
-fn Condition.holds(self, wake: ModelWake) -> Bool {
+// Returns none if the answer depends on values that can't be compared.
+fn Condition.holds(self, wake: ModelWake) -> Bool? {
   match self {
     :always => true
-    :equals(field, value) => wake.reading(field) == value
-    :negated(inner) => not inner.holds(wake)
-    :both(left, right) => left.holds(wake) and right.holds(wake)
-    :either(left, right) => left.holds(wake) or right.holds(wake)
+    :equals(field, value) => has_value(wake, field, truth(value))
+    :alone(field) => has_value(wake, field, :yes)
+    :is_null(_) => false
+    :compares(left, comparison, right) =>
+      compared(left.value_in(wake), comparison, right.value_in(wake))
+    :listed(field, values) => settled_by(true, values.map(value => has_value(wake, field, value)))
+    :negated(inner) => not (try inner.holds(wake))
+    :both(left, right) => settled_by(false, [left.holds(wake), right.holds(wake)])
+    :either(left, right) => settled_by(true, [left.holds(wake), right.holds(wake)])
   }
+}
+
+fn has_value(wake: ModelWake, field: Field, value: Value) -> Bool? {
+  compared(Operand.field(field).value_in(wake), :equal, value)
+}
+
+// One true part settles an `or`, and one false part an `and`, whatever the others are.
+fn settled_by(answer: Bool, parts: [Bool?]) -> Bool? {
+  if parts.has(answer) { answer } else if parts.has(none) { none } else { not answer }
 }
 
 table written_sources(allows_alarm: Bool, allows_usb: Bool) -> Str {
@@ -98,7 +165,13 @@ fn ModelRule.lacking(self, wake: ModelWake) -> List<Str> {
 }
 
 fn ModelRule.matches(self, wake: ModelWake) -> Bool {
-  @lacking(wake).is_empty() and @condition.holds(wake)
+  @lacking(wake).is_empty() and @condition.holds(wake) == true
+}
+
+fn ModelRule.why_undecided(self, wake: ModelWake) -> Text? {
+  if not @lacking(wake).is_empty() { return "the wake lacks {@lacking(wake).join(", ")}" }
+  if @condition.holds(wake) is none { return "it compares values of different types" }
+  none
 }
 
 fn ModelRule.decides(self, rules: [ModelRule], wake: ModelWake) -> Bool {
@@ -124,9 +197,8 @@ fn explanation(rules: [ModelRule], wake: ModelWake) -> List<Text> {
   }
 
   for at, rule in rules {
-    lacking = rule.lacking(wake).join(", ")
-    if lacking != "" {
-      lines.push("undecided for rule line {at + 1}: the wake lacks {lacking}")
+    if rule.why_undecided(wake) is some(why) {
+      lines.push("undecided for rule line {at + 1}: {why}")
     }
   }
 
@@ -154,7 +226,7 @@ fn expected_result(rules: [ModelRule], wakes: [ModelWake]) -> CommandResult {
   for at, rule in rules {
     if wakes.any(wake => rule.decides(rules, wake)) { continue }
     matched = wakes.count(wake => rule.matches(wake))
-    undecided = wakes.count(wake => not rule.lacking(wake).is_empty())
+    undecided = wakes.count(wake => rule.why_undecided(wake) is not none)
     var entry = "  rule line {at + 1}: {rule.written()}\n    matched {wakes_counted(matched)}"
     if matched > 0 { entry.add(", but gave way to more specific rules") }
     if undecided > 0 { entry.add("; undecided for {wakes_counted(undecided)}") }
@@ -169,12 +241,38 @@ fn expected_result(rules: [ModelRule], wakes: [ModelWake]) -> CommandResult {
   }
 }
 
-test "the report and the exit code are the model's" (rules: List<ModelRule>, wakes: List<ModelWake>)
-    with scenarios {
+fn expect_as_model(rules: [ModelRule], wakes: [ModelWake]) {
   rule_text = rules.map(rule => rule.written()).join("\n")
-  trace_text = "fields lid, power, dock\n" + wakes.map(wake => wake.written()).join("\n")
+  trace_text =
+    "fields lid, power, dock, charge, mode\n" + wakes.map(wake => wake.written()).join("\n")
   files = [("rules", rule_text.bytes), ("trace", trace_text.bytes)]
   scenarios.run(main.main, autostart: false, files: files, () => {
     expect run_command("rules trace") == expected_result(rules, wakes)
   })
+}
+
+test "the report and the exit code are the model's" (rules: List<ModelRule>, wakes: List<ModelWake>)
+    with scenarios {
+  expect_as_model(rules, wakes)
+}
+
+fn allowing(condition: Condition) -> ModelRule {
+  ModelRule { condition, allows_alarm: true, allows_usb: true }
+}
+
+fn wake_for_each_value() -> List<ModelWake> {
+  Value.all.map(value => ModelWake { source: :usb, charge: value })
+}
+
+// Generated values are seldom of one kind, so the next two tests try all of the pairs.
+test "every comparison of two values is the model's" with scenarios {
+  comparison = each(Comparison.all)
+  rules = Value.all.map(value => allowing(:compares(:field(:charge), comparison, :value(value))))
+  expect_as_model(rules, wake_for_each_value())
+}
+
+test "every list of two values is the model's" with scenarios {
+  first = each(Value.all)
+  rules = Value.all.map(second => allowing(:listed(:charge, [first, second])))
+  expect_as_model(rules, wake_for_each_value())
 }
