@@ -2,6 +2,7 @@
 // The world is small, so that rules often match and tie.
 import server/scenarios { CommandResult, run_command }
 import ./main
+import ./model_layouts { Fillers, Layout, line_number }
 import ./model_values { Comparison, Value, compared }
 
 // The first three are always true or false, and the last two can hold a value of any kind.
@@ -22,7 +23,12 @@ type Condition =
   | both(Condition, Condition)
   | either(Condition, Condition)
 
-data ModelRule { condition: Condition, allows_alarm: Bool, allows_usb: Bool }
+data ModelRule {
+  condition: Condition,
+  allows_alarm: Bool,
+  allows_usb: Bool,
+  layout: Layout = Layout {},
+}
 
 // With `has_nulls`, the fields that the wake lacks are written as nulls.
 data ModelWake {
@@ -33,6 +39,16 @@ data ModelWake {
   charge: Value? = none,
   mode: Value? = none,
   has_nulls: Bool = false,
+  layout: Layout = Layout {},
+}
+
+// The two files. `header` is the layout of the trace's declaration, and `footer` ends both files.
+data World {
+  rules: List<ModelRule>,
+  wakes: List<ModelWake>,
+  undeclared: Field? = none,
+  header: Layout = Layout {},
+  footer: Fillers = [],
 }
 
 fn truth(is_true: Bool) -> Value {
@@ -184,42 +200,94 @@ fn is_allowed(rules: [ModelRule], wake: ModelWake) -> Bool {
   not deciders.is_empty() and deciders.all(rule => rule.allows(wake))
 }
 
-fn explanation(rules: [ModelRule], wake: ModelWake) -> List<Text> {
-  deciders = rules.filter(rule => rule.decides(rules, wake))
+fn World.declared(self) -> Text {
+  Field.all.filter(field => field != @undeclared).map(field => field.name).join(", ")
+}
+
+fn World.file(self, lines: [Text]) -> Text {
+  lines.join("\n") + @footer.map(filler => "\n{filler.text}").join("")
+}
+
+fn World.rule_file(self) -> Text {
+  @file(@rules.map(rule => rule.layout.written(rule.written())))
+}
+
+fn World.trace_file(self) -> Text {
+  @file(
+    [@header.written("fields {@declared()}")]
+      + @wakes.map(wake => wake.layout.written(wake.written()))
+  )
+}
+
+fn World.rule_line(self, at: Size) -> Int { line_number(@rules[..at + 1].map(rule => rule.layout)) }
+
+fn World.wake_line(self, at: Size) -> Int {
+  line_number([@header] + @wakes[..at + 1].map(wake => wake.layout))
+}
+
+fn World.rule_label(self, at: Size) -> Text {
+  "rule line {@rule_line(at)}: {@rules[at].layout.shown(@rules[at].written())}"
+}
+
+fn World.explanation(self, wake: ModelWake) -> List<Text> {
+  deciders = @rules.filter(rule => rule.decides(@rules, wake))
   is_conflict = deciders.any(a => deciders.any(b => a.allows(wake) != b.allows(wake)))
   var lines = List<Text>()
   if deciders.is_empty() { lines.push("no rule matches") }
   if is_conflict { lines.push("equally specific rules disagree:") }
 
-  for at, rule in rules {
+  for at, rule in @rules {
     side = if not is_conflict { "" } else if rule.allows(wake) { "  allowed " } else { "  denied " }
-    if rule.decides(rules, wake) { lines.push("{side}by rule line {at + 1}: {rule.written()}") }
+    if rule.decides(@rules, wake) { lines.push("{side}by {@rule_label(at)}") }
   }
 
-  for at, rule in rules {
+  for at, rule in @rules {
     if rule.why_undecided(wake) is some(why) {
-      lines.push("undecided for rule line {at + 1}: {why}")
+      lines.push("undecided for rule line {@rule_line(at)}: {why}")
     }
   }
 
   lines
 }
 
+// Returns the first mistake in the trace, or else in the rules.
+fn World.refusal(self) -> Text? {
+  for at, wake in @wakes {
+    if @undeclared is some(field) and (wake.has_nulls or wake.reading(field) is not none) {
+      return "trace: line {@wake_line(at)}: the field `{field.name}` isn't declared"
+    }
+  }
+
+  for at, rule in @rules {
+    place = "rules: line {@rule_line(at)}"
+    if rule.condition.depth() > 100 {
+      return "{place}: in the condition, the filter is nested more than 100 deep"
+    }
+
+    if @undeclared is some(field) and rule.condition.mentions().has(field) {
+      return "{place}: `{field.name}` isn't one of the trace's fields ({@declared()}). "
+        + "If it's a value, put it in quotes"
+    }
+  }
+
+  none
+}
+
 fn wakes_counted(count: Int) -> Text {
   if count == 1 { "1 wake" } else { "{count} wakes" }
 }
 
-fn expected_result(rules: [ModelRule], wakes: [ModelWake]) -> CommandResult {
-  if rules.find_where(rule => rule.condition.depth() > 100) is some(at) {
-    message = "in the condition, the filter is nested more than 100 deep"
-    return CommandResult { exit_code: 2, stderr: "wake-audit: rules: line {at + 1}: {message}\n" }
+fn World.expected_result(self) -> CommandResult {
+  if @refusal() is some(message) {
+    return CommandResult { exit_code: 2, stderr: "wake-audit: {message}\n" }
   }
 
+  World { rules, wakes, .. } = self
   var verdicts = "", blocked = List<Text>(), idle = List<Text>()
   for at, wake in wakes {
-    label = "trace line {at + 2}: {wake.written()}\n"
+    label = "trace line {@wake_line(at)}: {wake.layout.shown(wake.written())}\n"
     verdicts.add(if is_allowed(rules, wake) { "  allowed  {label}" } else { "  denied   {label}" })
-    for line in explanation(rules, wake) { verdicts.add("           {line}\n") }
+    for line in @explanation(wake) { verdicts.add("           {line}\n") }
     if not is_allowed(rules, wake) { blocked.push("  {label}") }
   }
 
@@ -227,7 +295,7 @@ fn expected_result(rules: [ModelRule], wakes: [ModelWake]) -> CommandResult {
     if wakes.any(wake => rule.decides(rules, wake)) { continue }
     matched = wakes.count(wake => rule.matches(wake))
     undecided = wakes.count(wake => rule.why_undecided(wake) is not none)
-    var entry = "  rule line {at + 1}: {rule.written()}\n    matched {wakes_counted(matched)}"
+    var entry = "  {@rule_label(at)}\n    matched {wakes_counted(matched)}"
     if matched > 0 { entry.add(", but gave way to more specific rules") }
     if undecided > 0 { entry.add("; undecided for {wakes_counted(undecided)}") }
     idle.push("{entry}\n")
@@ -241,19 +309,38 @@ fn expected_result(rules: [ModelRule], wakes: [ModelWake]) -> CommandResult {
   }
 }
 
-fn expect_as_model(rules: [ModelRule], wakes: [ModelWake]) {
-  rule_text = rules.map(rule => rule.written()).join("\n")
-  trace_text =
-    "fields lid, power, dock, charge, mode\n" + wakes.map(wake => wake.written()).join("\n")
-  files = [("rules", rule_text.bytes), ("trace", trace_text.bytes)]
+fn expect_as_model(world: World) {
+  (rule_file, trace_file) = (world.rule_file(), world.trace_file())
+  files = [("rules", rule_file.bytes), ("trace", trace_file.bytes)]
   scenarios.run(main.main, autostart: false, files: files, () => {
-    expect run_command("rules trace") == expected_result(rules, wakes)
+    expect run_command("rules trace") == world.expected_result()
   })
 }
 
-test "the report and the exit code are the model's" (rules: List<ModelRule>, wakes: List<ModelWake>)
-    with scenarios {
-  expect_as_model(rules, wakes)
+test "the report and the exit code are the model's" (
+  rules: List<ModelRule>,
+  wakes: List<ModelWake>,
+  header: Layout,
+  footer: Fillers,
+) with scenarios {
+  set_time_limit(120s)
+  expect_as_model(World { rules, wakes, header, footer })
+}
+
+test "the first rule that names an undeclared field is refused" (
+  rules: List<ModelRule>,
+  undeclared: Field,
+) with scenarios {
+  set_time_limit(120s)
+  expect_as_model(World { rules, wakes: [ModelWake { source: :usb }], undeclared })
+}
+
+test "a wake with an undeclared field is refused before any rule is" (
+  world: World,
+  undeclared: Field,
+) with scenarios {
+  set_time_limit(120s)
+  expect_as_model(World { ..world, undeclared })
 }
 
 fn allowing(condition: Condition) -> ModelRule {
@@ -268,11 +355,11 @@ fn wake_for_each_value() -> List<ModelWake> {
 test "every comparison of two values is the model's" with scenarios {
   comparison = each(Comparison.all)
   rules = Value.all.map(value => allowing(:compares(:field(:charge), comparison, :value(value))))
-  expect_as_model(rules, wake_for_each_value())
+  expect_as_model(World { rules, wakes: wake_for_each_value() })
 }
 
 test "every list of two values is the model's" with scenarios {
   first = each(Value.all)
   rules = Value.all.map(second => allowing(:listed(:charge, [first, second])))
-  expect_as_model(rules, wake_for_each_value())
+  expect_as_model(World { rules, wakes: wake_for_each_value() })
 }

@@ -1,0 +1,34 @@
+// How the model's rules and wakes are laid out in their files. None of it may change a verdict.
+
+// The comments look like a rule and a wake, so that one which was read would show in the report.
+pub table Filler | text: Str {
+  empty          | ""
+  spaces         | " \t "
+  note           | "  # it's \"only a note"
+  disabled_rule  | "#true -> any"
+  disabled_wake  | "# 0:00 usb"
+}
+
+pub type Fillers = List<Filler> where it.size <= 2
+
+pub data Layout {
+  above: Fillers = [],
+  is_indented: Bool = false,
+  has_comment: Bool = false,
+  ends_with_cr: Bool = false,
+}
+
+// Returns the line as the report quotes it.
+pub fn Layout.shown(self, line: Str) -> Text {
+  if @has_comment { "{line} # it's not -> usb, dock=true" } else { line }
+}
+
+// Returns the line and those above it, with no LF at the end.
+pub fn Layout.written(self, line: Str) -> Text {
+  indent = if @is_indented { " \t" } else { "" }
+  ending = if @ends_with_cr { "\r" } else { "" }
+  @above.map(filler => "{filler.text}{ending}\n").join("") + "{indent}{@shown(line)}{ending}"
+}
+
+// Returns the number of the last of these lines.
+pub fn line_number(layouts: [Layout]) -> Int { layouts.sum(layout => layout.above.size + 1) }
