@@ -17,6 +17,9 @@ pub type Rule {
   pub readonly fields: Set<Text>,
   pub readonly sources: Sources,
 }
+  // Specificity, lacking fields and the refusal of an undeclared one all rest on this.
+  claim every field: Text { @fields.has(field) == conditions.names(@condition, field) }
+  claim conditions.is_plain(@condition)
 
 const arrow = "->"
 
