@@ -49,6 +49,7 @@ pub fn Audit.blocked(self) -> List<Size> {
 // Returns the positions of the rules that never decided a wake, in order.
 pub fn Audit.idle_rules(self) -> List<Size> {
   claim every at in result { at < @rules.size }
+  claim every later in 1..result.size { result[later - 1] < result[later] }
   claim every at in 0..@rules.size {
     result.has(at) == every decision in @decisions { not decision.deciders.has(at) }
   }

@@ -2,6 +2,7 @@
 pub module
 
 import traces { Wake }
+import ./conditions
 import ./policy { Rule }
 
 // How a rule's condition stands to a wake's state. The last two leave it undecided.
@@ -20,6 +21,10 @@ pub data Decision { verdict: Verdict, fits: List<Fit>, deciders: List<Size> }
 pub fn fit(rule: Rule, wake: Wake) -> Fit {
   claim (result is :lacks_field) == any field in rule.fields { not wake.state.has(field) }
   claim (result is :matches) == applies(rule, wake)
+  claim (result is :does_not_match)
+    == (has_fields(rule, wake) and rule.condition.matches(wake.state) == some(false))
+  claim (result is :cannot_compare)
+    == (has_fields(rule, wake) and rule.condition.matches(wake.state) is none)
 
   // The condition alone would accept `a or b` without b, and then count b toward its specificity.
   if rule.fields.any(field => not wake.state.has(field)) { return :lacks_field }
@@ -34,8 +39,13 @@ pub fn decide(rules: [Rule], wake: Wake) -> Decision {
   // The deciders are exactly the most specific matching rules.
   claim every at in result.deciders { at < rules.size }
   claim every at, rule in rules { result.deciders.has(at) == decides(rule, rules, wake) }
+  claim every later in 1..result.deciders.size {
+    result.deciders[later - 1] < result.deciders[later]
+  }
 
   claim result.verdict.is_allowed == is_permitted(rules, wake)
+  claim (result.verdict is :conflict) == is_disputed(rules, wake)
+  claim (result.verdict is :forbidden) == is_forbidden(rules, wake)
   claim (result.verdict is :no_match) == every rule in rules { not applies(rule, wake) }
 
   // A matching rule that leaves the source out only ever gives way to a more specific one.
@@ -44,6 +54,13 @@ pub fn decide(rules: [Rule], wake: Wake) -> Decision {
       any other in rules {
         applies(other, wake) and lists(other, wake) and other.fields.size > strict.fields.size
       }
+    }
+  }
+
+  // A reading that the recorder didn't get never decides a wake.
+  claim every at in result.deciders {
+    every field: Text {
+      if conditions.names(rules[at].condition, field) { wake.state.has(field) }
     }
   }
 
@@ -64,11 +81,16 @@ fn most_specific_matches(rules: [Rule], fits: [Fit]) -> List<Size> {
       })
   }
 
+  claim every later in 1..result.size { result[later - 1] < result[later] }
   claim result.is_empty() == not fits.has(:matches)
 
   var matching = List<Size>()
   for at in 0..fits.size {
     invariant every found in matching { found < at and fits[found] is :matches }
+    invariant every later in 0..matching.size {
+      every earlier in 0..later { matching[earlier] < matching[later] }
+    }
+
     invariant every done in 0..at {
       if fits[done] is :matches { matching.has(done) }
     }
@@ -89,9 +111,12 @@ table verdict_of(is_allowed_by_one: Bool, is_denied_by_one: Bool) -> Verdict {
 
 // The rest of this file is SPEC.md's wording, for claims. It shares none of the code above.
 
+spec fn has_fields(rule: Rule, wake: Wake) -> Bool {
+  every field in rule.fields { wake.state.has(field) }
+}
+
 spec fn applies(rule: Rule, wake: Wake) -> Bool {
-  (every field in rule.fields { wake.state.has(field) })
-    and rule.condition.matches(wake.state) == some(true)
+  has_fields(rule, wake) and rule.condition.matches(wake.state) == some(true)
 }
 
 spec fn lists(rule: Rule, wake: Wake) -> Bool {
@@ -107,5 +132,16 @@ pub spec fn decides(rule: Rule, rules: [Rule], wake: Wake) -> Bool {
 pub spec fn is_permitted(rules: [Rule], wake: Wake) -> Bool {
   (any rule in rules { decides(rule, rules, wake) }) and every rule in rules {
     if decides(rule, rules, wake) { lists(rule, wake) }
+  }
+}
+
+spec fn is_disputed(rules: [Rule], wake: Wake) -> Bool {
+  (any rule in rules { decides(rule, rules, wake) and lists(rule, wake) })
+    and any rule in rules { decides(rule, rules, wake) and not lists(rule, wake) }
+}
+
+spec fn is_forbidden(rules: [Rule], wake: Wake) -> Bool {
+  (any rule in rules { decides(rule, rules, wake) }) and every rule in rules {
+    if decides(rule, rules, wake) { not lists(rule, wake) }
   }
 }
