@@ -19,8 +19,42 @@ const byte_order_mark: [u8] = [0xef, 0xbb, 0xbf]
 const word_endings = ascii_set(" \t\r\u{c},=\"'")
 
 pub fn lines(file: [u8]) -> List<Line> fails Mistake {
+  spec all = all_lines(file)
+  claim fails == any bytes in all { not is_utf8(bytes) }
+  claim if fails mistake {
+    1 <= mistake.line <= all.size and not is_utf8(all[mistake.line - 1])
+  }
+
+  // They're exactly the lines that say something, each once, in order and under its own number.
+  claim if succeeds {
+    every line in result { is_line_of(all, line) }
+  }
+
+  claim if succeeds {
+    every at, bytes in all {
+      if says_something(bytes) {
+        any line in result { line.number == at + 1 }
+      }
+    }
+  }
+
+  claim if succeeds {
+    every later in 1..result.size { result[later - 1].number < result[later].number }
+  }
+
   var found = List<Line>(), number = 0
   for bytes in (file.strip_prefix(byte_order_mark) else file).split('\n') {
+    invariant 0 <= number <= all.size and _rest.remaining() == all[number..]
+    invariant every line in found { line.number <= number and is_line_of(all, line) }
+    invariant every at in 0..number { is_utf8(all[at]) }
+    invariant every at in 0..number {
+      if says_something(all[at]) {
+        any line in found { line.number == at + 1 }
+      }
+    }
+
+    invariant every later in 1..found.size { found[later - 1].number < found[later].number }
+
     number += 1
     text = bytes.utf8() else fail Mistake { line: number, message: "this line isn't UTF-8" }
     (before_comment, _) = text.cut('#')
@@ -91,4 +125,21 @@ fn Reader.rest_of_quoted(edit self, quote: Char) -> Word {
 fn Reader.escaped(edit self) -> Char {
   if @scanner.next() is some(next) and next is '"' | '\'' | '`' | '\\' { return next }
   fail @mistake("expected a quote or a backslash after the backslash")
+}
+
+// The rest of this file is for claims.
+
+spec fn all_lines(file: [u8]) -> List<List<u8>> {
+  (if file.starts_with([0xef, 0xbb, 0xbf]) { file[3..] } else { file }).parts('\n')
+}
+
+// Whether there's more than blank space before the first `#`.
+spec fn says_something(line: [u8]) -> Bool {
+  any character in utf8_chars(line[..line.find_or_end('#')]) { not is_blank_char(character) }
+}
+
+spec fn is_line_of(all: [List<u8>], line: Line) -> Bool {
+  1 <= line.number <= all.size
+    and line.text.bytes == all[line.number - 1]
+    and says_something(line.text.bytes)
 }
