@@ -18,6 +18,36 @@ const expected_declaration =
   "expected the trace to begin with its fields, as in `fields lid, power`"
 
 pub fn parse(file: [u8]) -> Trace fails Mistake {
+  // Each line after the declaration becomes one wake, in order, and nothing else does.
+  claim if succeeds {
+    syntax.lines(file) returns lines
+      and result.wakes.size == lines.size - 1
+      and every at, wake in result.wakes {
+        wake.line == lines[at + 1].number and wake.text == lines[at + 1].text.trim()
+      }
+  }
+
+  claim if succeeds {
+    every wake in result.wakes { is_recorded_with(result.fields, wake) }
+  }
+
+  // A trace is only refused for a line that's at fault, and the first one is named.
+  claim if syntax.lines(file) fails mistake { fails problem and problem == mistake }
+  claim if syntax.lines(file) returns lines and fails mistake {
+    if lines.is_empty() {
+      mistake.line == 1
+    } else if parse_fields(lines[0]) returns fields {
+      wake_lines = lines[1..]
+      any at, line in wake_lines {
+        mistake.line == line.number
+          and parse_wake(line, fields) fails _
+          and every earlier in 0..at { parse_wake(wake_lines[earlier], fields) succeeds }
+      }
+    } else {
+      mistake.line == lines[0].number
+    }
+  }
+
   lines = syntax.lines(file)
   declaration = lines.first() else fail Mistake { line: 1, message: expected_declaration }
   fields = parse_fields(declaration)
@@ -26,6 +56,8 @@ pub fn parse(file: [u8]) -> Trace fails Mistake {
 }
 
 fn parse_fields(line: Line) -> Set<Text> {
+  claim if fails mistake { mistake.line == line.number }
+
   var reader = line.reader(), fields = Set<Text>()
   if not reader.word("`fields`").is_keyword("fields") { fail line.mistake(expected_declaration) }
 
@@ -41,6 +73,13 @@ fn parse_fields(line: Line) -> Set<Text> {
 }
 
 fn parse_wake(line: Line, fields: Set<Text>) -> Wake {
+  claim if succeeds {
+    result.line == line.number and result.text == line.text.trim()
+  }
+
+  claim if succeeds { is_recorded_with(fields, result) }
+  claim if fails mistake { mistake.line == line.number }
+
   var reader = line.reader(), state = Record()
   if reader.word("the wake's time").is_keyword("fields") {
     fail line.mistake("a trace declares its fields only once")
@@ -79,4 +118,9 @@ fn value_of(word: Word) -> Value {
   if time.Date.parse(word.text) is some(date) { return :date(date) }
   if time.parse(word.text) is some(moment) { return :time(moment) }
   :text(word.text)
+}
+
+// A wake's state has only declared fields, and a null never counts as a reading.
+spec fn is_recorded_with(fields: Set<Text>, wake: Wake) -> Bool {
+  every name, value in wake.state { fields.has(name) and value is not :null }
 }
