@@ -41,25 +41,52 @@ pub fn parse(file: [u8], declared: Set<Text>) -> List<Rule> fails Mistake {
     }
   }
 
-  var rules = List<Rule>()
-  for line in syntax.lines(file) {
-    rule = parse_rule(line)
-    for field in rule.fields {
-      if not declared.has(field) { fail line.mistake(undeclared_message(field, declared)) }
+  // Each line becomes one rule, in order, and nothing else does.
+  claim if succeeds {
+    syntax.lines(file) returns lines and result.size == lines.size and every at, line in lines {
+      parse_rule(line, declared) returns rule and identical(result[at], rule)
     }
-
-    rules.push(rule)
   }
 
-  rules
+  // A file is only refused for a line that's at fault, and the first one is named.
+  claim if syntax.lines(file) fails mistake { fails problem and problem == mistake }
+  claim if syntax.lines(file) returns lines and fails mistake {
+    any at, line in lines {
+      mistake.line == line.number
+        and parse_rule(line, declared) fails _
+        and every earlier in 0..at { parse_rule(lines[earlier], declared) succeeds }
+    }
+  }
+
+  syntax.lines(file).map(line => parse_rule(line, declared))
 }
 
-fn undeclared_message(field: Str, declared: Set<Text>) -> Text {
-  names = declared.keys().join(", ")
-  "`{field}` isn't one of the trace's fields ({names}). If it's a value, put it in quotes"
-}
+fn parse_rule(line: Line, declared: Set<Text>) -> Rule {
+  claim if fails mistake { mistake.line == line.number }
+  claim if succeeds {
+    result.line == line.number and result.text == line.text.trim()
+  }
 
-fn parse_rule(line: Line) -> Rule {
+  // A line is accepted exactly when both of its halves can be read, and it names only declared
+  // fields.
+  claim succeeds
+    == (find_arrow(line.text) is some(at)
+      and filters.parse(line.text[..at]) returns written
+      and conditions.is_plain(written)
+      and (every field: Text {
+        if conditions.names(written, field) { declared.has(field) }
+      })
+      and parse_sources(after_arrow(line, at)) succeeds)
+
+  // The rule is made of those halves.
+  claim if succeeds {
+    find_arrow(line.text) is some(at)
+      and filters.parse(line.text[..at]) returns written
+      and identical(result.condition, conditions.expand_mixed_lists(written))
+      and (every field: Text { result.fields.has(field) == conditions.names(written, field) })
+      and result.sources == parse_sources(after_arrow(line, at))
+  }
+
   at = find_arrow(line.text) else fail line.mistake(
     "expected `condition {arrow} sources`, with the arrow outside any quotes"
   )
@@ -70,12 +97,25 @@ fn parse_rule(line: Line) -> Rule {
   condition = conditions.expand_mixed_lists(written)
   fields = conditions.named_fields(condition)
     else fail line.mistake("a condition can only name plain state fields, with no `.` or `^`")
-  sources = parse_sources(Line { ..line, text: line.text[at + arrow.size..] })
+  sources = parse_sources(after_arrow(line, at))
+  for field in fields {
+    if not declared.has(field) { fail line.mistake(undeclared_message(field, declared)) }
+  }
+
   Rule { line: line.number, text: line.text.trim(), condition, fields, sources }
+}
+
+fn after_arrow(line: Line, at: Size) -> Line { Line { ..line, text: line.text[at + arrow.size..] } }
+
+fn undeclared_message(field: Str, declared: Set<Text>) -> Text {
+  names = declared.keys().join(", ")
+  "`{field}` isn't one of the trace's fields ({names}). If it's a value, put it in quotes"
 }
 
 // Finds the first arrow that's outside the condition's quoted texts and backticked names.
 fn find_arrow(text: Str) -> Size? {
+  claim if result is some(at) { appears_at(text.bytes, "->".bytes, at) }
+
   var open_quote: u8? = none, is_escaped = false
   for at, byte in text.bytes {
     if open_quote is some(quote) {
@@ -91,14 +131,14 @@ fn find_arrow(text: Str) -> Size? {
   none
 }
 
-fn parse_sources(after_arrow: Line) -> Sources {
-  var reader = after_arrow.reader()
+fn parse_sources(line: Line) -> Sources {
+  var reader = line.reader()
   words = reader.word_list("a wake source, `any` or `none`")
   if words is [word] and word.is_keyword("any") { return :any_source }
   if words is [word] and word.is_keyword("none") { return :only([]) }
 
   if words.any(word => word.is_keyword("any") or word.is_keyword("none")) {
-    fail after_arrow.mistake("`any` and `none` can't be listed with other sources")
+    fail line.mistake("`any` and `none` can't be listed with other sources")
   }
 
   :only(words.map(word => word.text))
