@@ -31,6 +31,31 @@ fn load<T: Owned>(path: Path?, parse: fn([u8]) -> T fails syntax.Mistake) -> T {
 }
 
 fn run(options: Options) -> u8 {
+  // The rules are checked against this trace's fields, and all of them and all of its wakes are
+  // replayed.
+  claim before policy.parse(_, declared) {
+    last traces.parse returned recorded and identical(declared, recorded.fields)
+  }
+
+  claim before audits.replay(rules, wakes) {
+    (last policy.parse returned loaded and identical(rules, loaded[..]))
+      and (last traces.parse returned recorded and identical(wakes, recorded.wakes[..]))
+  }
+
+  // Nothing is printed until both files have been accepted.
+  claim before io.with_stdout { audits.replay returned _ }
+  claim never uses Stdout except [io.with_stdout]
+  claim before report.write(reported, _) {
+    last audits.replay returned audit and identical(reported, audit)
+  }
+
+  // The exit code is 0 only if the whole report was written and every wake is allowed.
+  claim if succeeds { io.with_stdout returned _ }
+  claim if succeeds {
+    last audits.replay returned audit
+      and result == if audit.decisions.all(decision => decision.verdict.is_allowed) { 0 } else { 1 }
+  }
+
   recorded = load(options.trace_file.path(), traces.parse)
   rules = load(options.rule_file.path(), file => policy.parse(file, recorded.fields))
   audit = audits.replay(rules, recorded.wakes)

@@ -116,8 +116,25 @@ fn undeclared_message(field: Str, declared: Set<Text>) -> Text {
 fn find_arrow(text: Str) -> Size? {
   claim if result is some(at) { appears_at(text.bytes, "->".bytes, at) }
 
+  // With ordinary quoting, it finds the first arrow that isn't in a text.
+  claim if result is some(at) and has_simple_quotes(text.bytes) { is_bare_arrow(text.bytes, at) }
+  claim every at in 0..text.size {
+    if has_simple_quotes(text.bytes) and is_bare_arrow(text.bytes, at) {
+      result is some(found) and found <= at
+    }
+  }
+
   var open_quote: u8? = none, is_escaped = false
   for at, byte in text.bytes {
+    invariant if has_simple_quotes(text.bytes) {
+      not is_escaped
+        and open_quote == if text.bytes[..at].count_of('"') % 2 == 0 { none } else { some('"') }
+    }
+
+    invariant if has_simple_quotes(text.bytes) {
+      every done in 0..at { not is_bare_arrow(text.bytes, done) }
+    }
+
     if open_quote is some(quote) {
       if byte == quote and not is_escaped { open_quote = none }
       is_escaped = byte == '\\' and not is_escaped
@@ -142,4 +159,18 @@ fn parse_sources(line: Line) -> Sources {
   }
 
   :only(words.map(word => word.text))
+}
+
+// The rest of this file is for claims.
+
+// Whether the only quotes are double ones, and none is escaped.
+spec fn has_simple_quotes(text: [u8]) -> Bool {
+  every byte in text { byte is not '\'' | '`' | '\\' }
+}
+
+spec fn is_bare_arrow(text: [u8], at: Int) -> Bool {
+  0 <= at < text.size - 1
+    and text[at] == '-'
+    and text[at + 1] == '>'
+    and text[..at].count_of('"') % 2 == 0
 }
