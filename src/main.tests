@@ -80,3 +80,10 @@ test "a damaged file is audited, or refused with a line number and no report" (
     }
   })
 }
+
+test "a wrong command line is refused, and isn't taken for a verdict" with scenarios {
+  with_files(example_rules, example_trace, () => {
+    result = run_command(each("", "rules", "rules trace trace", "trace rules"))
+    expect result.exit_code == 2 and result.stdout == "" and result.stderr != ""
+  })
+}

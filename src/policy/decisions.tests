@@ -81,3 +81,31 @@ test "the deepest condition that loads can be evaluated" {
     "usb lid=false power=true charge=empty",
   ).fits == [:does_not_match]
 }
+
+// A line can't hold a line break, and there's no escape for one.
+type OneLine = Text where not it.has('\n')
+
+fn quoted(text: Str, quote: Str) -> Text {
+  quote + text.replace(`\`, `\\`).replace(quote, `\` + quote) + quote
+}
+
+test "any field, value and source mean the same in a rule as in a trace" (
+  name: OneLine,
+  value: OneLine,
+  source: OneLine,
+) {
+  quote = each(`"`, `'`)
+  field = "f{name}"
+  recorded = traces.parse(
+    [
+      "fields {quoted(field, quote)}",
+      "1 {quoted(source, quote)} {quoted(field, quote)}={quoted(value, quote)}",
+      "2 {quoted("{source} ", quote)} {quoted(field, quote)}={quoted(value, quote)}",
+      "3 {quoted(source, quote)} {quoted(field, quote)}={quoted("{value} ", quote)}",
+    ].join("\n").bytes
+  )
+  rule = "{quoted(field, "`")} = {quoted(value, quote)} -> {quoted(source, quote)}"
+  rules = policy.parse(rule.bytes, recorded.fields)
+  expect recorded.wakes.map(wake => decide(rules, wake).verdict)
+    == [:allowed, :forbidden, :no_match]
+}

@@ -45,3 +45,31 @@ test "any text can be quoted" (text: Text) {
   escaped = text.replace(`\`, `\\`).replace(`"`, `\"`)
   expect list_in("\"{escaped}\"") == [text]
 }
+
+type Piece = letter | accent | hash | backslash | arrow | backtick
+type BareWord = List<Piece> where it.size <= 4
+type Spacing = tight | loose
+
+table spelled(piece: Piece) -> Str {
+  :letter    => "b"
+  :accent    => "é"
+  :hash      => "#"
+  :backslash => `\`
+  :arrow     => "->"
+  :backtick  => "`"
+}
+
+test "a list of bare words reads back whole and in order" (
+  first: BareWord,
+  more: List<(Spacing, BareWord)>,
+) {
+  var names: List<Text> = ["a" + first.map(spelled).join("")]
+  var line = copy names[0]
+  for (spacing, pieces) in more {
+    name = "a" + pieces.map(spelled).join("")
+    line.add(if spacing is :tight { ",{name}" } else { " \t, {name}" })
+    names.push(name)
+  }
+
+  expect list_in(line + each("", " ", " # one, more")) == names
+}
