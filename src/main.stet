@@ -31,6 +31,15 @@ fn load<T: Owned>(path: Path?, parse: fn([u8]) -> T fails syntax.Mistake) -> T {
 }
 
 fn run(options: Options) -> u8 {
+  // Each parser gets all that was read.
+  claim before traces.parse(file) {
+    last io.Reader.read_all returned contents and file == contents
+  }
+
+  claim before policy.parse(file, _) {
+    last io.Reader.read_all returned contents and file == contents
+  }
+
   // The rules are checked against this trace's fields, and all of them and all of its wakes are
   // replayed.
   claim before policy.parse(_, declared) {
@@ -50,7 +59,7 @@ fn run(options: Options) -> u8 {
   }
 
   // The exit code is 0 only if the whole report was written and every wake is allowed.
-  claim if succeeds { io.with_stdout returned _ }
+  claim if succeeds { report.write returned _ and io.with_stdout returned _ }
   claim if succeeds {
     last audits.replay returned audit
       and result == if audit.decisions.all(decision => decision.verdict.is_allowed) { 0 } else { 1 }
