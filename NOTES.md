@@ -26,6 +26,8 @@
 5. A rule that names a field which the trace doesn't declare is refused, with its line number,
    before any verdict is printed.
 6. A rule is flagged exactly when it decided no wake.
+7. Each line that isn't blank, a comment or the trace's declaration becomes exactly one rule or one
+   wake, or else the file is refused.
 
 ## Other rules
 - A field recorded as `null` counts as lacking. So `lid = null` never matches.
@@ -37,8 +39,8 @@
 - Traces don't declare their sources, so a misspelled source in a rule is loaded and allows nothing.
 - A wake's time is any one word but `fields`. It's only shown, and wakes are reported in the trace's
   order.
-- A trace is refused if it has a second `fields` line or declares a field twice, or if a wake repeats
-  a field or has an undeclared one.
+- A trace is refused if it has a second `fields` line or declares a field twice, or if a wake
+  repeats a field or has an undeclared one.
 - A condition is refused if it uses `.` or `^` to reach a related row.
 - The first mistake stops the run, with its file and line, and no report. The trace is read first.
 - Lines end at LF or CR LF. A CR by itself is a space, so it doesn't end a comment.

@@ -65,19 +65,47 @@ In both files, blank lines are skipped, and `#` at the start of a word begins a 
 The audit is held in memory. A million wakes against 100 rules took about 7 seconds and 800 MB.
 
 ## What's proved
-For any rules and wakes, once they've been read:
+Reading the files:
+- Each line that isn't blank or a comment becomes one rule, or after the trace's declaration one
+  wake, in order and under its own line number. Nothing else does.
+- A file's contents are only refused for a line that can't be read, or for an empty trace, and the
+  first such line is the one that's blamed. But a line that isn't UTF-8 comes before any other.
+- A rule's fields are exactly those that its parsed condition names.
+- A rule is loaded exactly when it has an arrow, its condition and its sources can be read, and the
+  condition names only declared fields, with no `.` or `^`. In a line with no `'`, backtick or
+  backslash, the arrow is the first one outside quotes.
+- A wake's state has only declared fields, and no nulls.
+
+Deciding, for any rules and wakes:
 - Every wake gets exactly one verdict, and the blocked list has each denied wake once, and no other.
 - The rules that decide a wake are exactly the most specific ones that match it.
 - A wake is allowed exactly when some rule decides it and all that do allow its source. A matching
   rule that leaves the source out only ever gives way to a more specific one.
-- A rule is undecided for a wake that lacks one of its fields, and never matches it.
-- A rule is flagged exactly when it decided no wake.
-- No rule that's loaded has a field that the trace doesn't declare.
+- A denial is a conflict exactly when one deciding rule allows the source and another doesn't, and
+  is put down to no match exactly when no rule matches.
+- A rule is undecided for a wake that lacks one of its fields, and never matches it. Otherwise it
+  matches, doesn't match or is undecided as its condition is true, false or has no answer.
+- A rule is flagged, once, exactly when it decided no wake.
 
-These take a rule's fields, and the truth of its condition, as given. Finding which fields a
-condition names is only tested, and conditions are evaluated by Stet's `filters` library.
+The command:
+- The rules are checked against the trace's own fields, and all the rules and wakes are replayed.
+- No part of the report is printed unless both files were accepted.
+- After a whole report, the audit's exit code is 0 if every wake is allowed, and otherwise 1.
+
+The proofs are about calls that return, so they don't rule out a panic. They stop at Stet's
+`filters` library, which parses a condition and says whether it's true, and at the words within a
+line.
 
 ## What's only tested
-Reading both files, the line numbers in errors, the printed report and the exit codes. Beside the
-examples, the tests compare the whole report with a plain model on generated rules and traces,
-damage the input files, and run 100,000 wakes through the built program.
+- Reading the words of a line: the declared fields, a wake's source and values, and a rule's
+  sources. That includes accepting every line that's well formed, and finding the arrow among other
+  quotes.
+- What each comparison means, and that an `in` list of mixed types keeps its meaning when it's
+  loaded.
+- The text of the report and of errors, and the exit code that the process ends with.
+
+Beside the examples, the tests compare the whole report, or the refusal, with a plain model. Its
+generated files have numbers, texts, dates, times, nulls, lists, every comparison, values of
+different types, undeclared fields, comments and blank lines. The tests also try any text as a
+field, a value and a source, damage the input files, and run 100,000 wakes through the built
+program.
