@@ -87,3 +87,21 @@ test "a wrong command line is refused, and isn't taken for a verdict" with scena
     expect result.exit_code == 2 and result.stdout == "" and result.stderr != ""
   })
 }
+
+test "a no-break space after a value doesn't get a wake past its rule" with scenarios {
+  with_files(
+    "true -> any\nlid = \"closed\" -> none",
+    "fields lid\n1:00 usb lid=closed\u{a0}",
+    () => {
+      result = run_command("rules trace")
+      expect result.exit_code == 1 and result.stdout.contains("by rule line 2:")
+    },
+  )
+}
+
+test "two joined traces are refused, even if each begins with a byte-order mark" with scenarios {
+  with_files("true -> any", "\u{feff}fields lid\n1:00 usb\n".repeat(2), () => {
+    expect run_command("rules trace")
+      == refused("trace: line 3: a trace declares its fields only once")
+  })
+}
