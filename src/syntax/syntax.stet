@@ -16,7 +16,6 @@ pub data Word { text: Text, is_quoted: Bool }
 pub type Reader { line_number: Int, scanner: Scanner }
 
 const byte_order_mark: [u8] = [0xef, 0xbb, 0xbf]
-const word_endings = ascii_set(" \t\r\u{c},=\"'")
 
 pub fn lines(file: [u8]) -> List<Line> fails Mistake {
   spec all = all_lines(file)
@@ -66,23 +65,24 @@ pub fn lines(file: [u8]) -> List<Line> fails Mistake {
 
 pub fn Line.mistake(self, message: Str) -> Mistake { Mistake { line: @number, message } }
 
-pub fn Line.reader(self) -> Reader {
-  Reader { line_number: @number, scanner: scan.new(@text, scan.Comments { line: "#" }) }
-}
+pub fn Line.reader(self) -> Reader { Reader { line_number: @number, scanner: scan.new(@text) } }
 
 pub fn Word.is_keyword(self, keyword: Str) -> Bool {
   not @is_quoted and @text.equals_no_case_ascii(keyword)
 }
 
 // Skips spaces, and returns whether there's nothing left but a comment.
-pub fn Reader.is_done(edit self) -> Bool { @scanner.skip_to_token() is none }
+pub fn Reader.is_done(edit self) -> Bool {
+  @skip_to_word()
+  @scanner.is_at_end()
+}
 
 // Consumes `symbol` if it comes next, with no space before it.
 pub fn Reader.eat(edit self, symbol: Str) -> Bool { @scanner.eat(symbol) }
 
 // Reads a word after any spaces. `wanted` names it in the mistake, if there's none.
 pub fn Reader.word(edit self, wanted: Str) -> Word fails Mistake {
-  _ = @scanner.skip_to_token()
+  @skip_to_word()
   @adjacent_word(wanted)
 }
 
@@ -91,7 +91,7 @@ pub fn Reader.adjacent_word(edit self, wanted: Str) -> Word fails Mistake {
   if @scanner.eat("\"") { return @rest_of_quoted('"') }
   if @scanner.eat("'") { return @rest_of_quoted('\'') }
 
-  text = @scanner.eat_until_one_of(word_endings)
+  text = @scanner.eat_chars_while(next => not is_space(next) and next is not ',' | '=' | '"' | '\'')
   if text.is_empty() { fail @mistake("expected {wanted}") }
   Word { text, is_quoted: false }
 }
@@ -111,6 +111,19 @@ pub fn Reader.word_list(edit self, wanted: Str) -> List<Word> fails Mistake {
 }
 
 pub fn Reader.mistake(self, message: Str) -> Mistake { Mistake { line: @line_number, message } }
+
+// Skips spaces, and the comment if one comes next.
+fn Reader.skip_to_word(edit self) {
+  _ = @scanner.eat_chars_while(is_space)
+  if @scanner.eat("#") { _ = @scanner.eat_until('\n') }
+}
+
+// Whether a blank line may hold the character. That includes the no-break and zero-width spaces.
+fn is_space(character: Char) -> Bool {
+  claim result == is_blank_char(Int(character))
+
+  character.is_space() or character is '\u{200b}'..='\u{200d}' | '\u{2060}' | '\u{feff}'
+}
 
 // The escapes are those of a rule's condition, so that a text is spelled alike in both files.
 fn Reader.rest_of_quoted(edit self, quote: Char) -> Word {
