@@ -105,3 +105,18 @@ test "two joined traces are refused, even if each begins with a byte-order mark"
       == refused("trace: line 3: a trace declares its fields only once")
   })
 }
+
+const hidden_line = "this comment runs into another line. A line has to end with LF or CR LF"
+
+test "a trace whose lines end in CR isn't passed as having no wakes" with scenarios {
+  with_files("lid = \"closed\" -> none", "fields lid # night\r1:00 usb lid=closed\r", () => {
+    expect run_command("rules trace") == refused("trace: line 1: {hidden_line}")
+  })
+}
+
+test "a rule isn't lost in the comment above it" with scenarios {
+  rules = "true -> any\n# in a bag\rlid = \"closed\" -> none\n"
+  with_files(rules, "fields lid\n1:00 usb lid=closed\n", () => {
+    expect run_command("rules trace") == refused("rules: line 2: {hidden_line}")
+  })
+}
