@@ -1,5 +1,6 @@
 // What separates the words and lines of a file can't be seen, so it mustn't change what's read.
 import policy
+import syntax
 import traces
 
 // Every character that a blank line may hold.
@@ -34,4 +35,51 @@ test "any space separates words, and is part of one only inside quotes" {
   listed = "true ->_any_\ntrue ->_none_# usb\ntrue ->_usb_,_'a_b'_,_alarm_"
   expect policy.parse(listed.replace("_", gap).bytes, recorded.fields).map(rule => rule.sources)
     == [:any_source, :only([]), :only(["usb", "a{gap}b", "alarm"])]
+}
+
+// All that Unicode counts as ending a line, and the doubled endings of a serial console's log.
+table Ending          | text: Str {
+  lf                  | "\n"
+  cr_lf               | "\r\n"
+  cr_cr_lf            | "\r\r\n"
+  lf_cr               | "\n\r"
+  cr                  | "\r"
+  vertical_tab        | "\u{b}"
+  form_feed           | "\u{c}"
+  next_line           | "\u{85}"
+  line_separator      | "\u{2028}"
+  paragraph_separator | "\u{2029}"
+}
+
+data Row { has_entry: Bool, has_comment: Bool, ending: Ending }
+
+fn file_of(rows: [Row], entry: Str) -> Text {
+  var file = ""
+  for row in rows {
+    if row.has_entry { file.add(entry) }
+    if row.has_comment { file.add(" # note") }
+    file.add(row.ending.text)
+  }
+
+  file
+}
+
+// A file may only be refused if one of its lines doesn't end with an LF.
+fn expect_all_or_refused(rows: [Row], count_entries: fn() -> Int fails syntax.Mistake) {
+  count = count_entries() catch _ {
+    expect rows.any(row => not row.ending.text.has('\n'))
+    return
+  }
+
+  expect count == rows.count(row => row.has_entry)
+}
+
+test "however its lines end, a trace has all its wakes or is refused" (rows: List<Row>) {
+  file = "fields lid\n" + file_of(rows, "1:00 usb lid=closed")
+  expect_all_or_refused(rows, () => traces.parse(file.bytes).wakes.size)
+}
+
+test "however its lines end, a rule file has all its rules or is refused" (rows: List<Row>) {
+  file = file_of(rows, "true -> usb")
+  expect_all_or_refused(rows, () => policy.parse(file.bytes, Set()).size)
 }
