@@ -45,6 +45,7 @@
 - The first mistake stops the run, with its file and line, and no report. The trace is read first.
 - Any Unicode space separates words, even a no-break or zero-width one or a byte-order mark, so a
   word that holds one needs quotes. But the spaces in a condition have to be ASCII.
-- Lines end at LF or CR LF. A CR by itself is a space, so it doesn't end a comment.
+- Lines end at LF or CR LF. A CR by itself is a space, and so are Unicode's other line breaks. A
+  comment that goes on past one is refused, since it could be hiding a rule or a wake.
 - Both files have to be UTF-8. The report shows a tab as a space, and another control character as
   U+FFFD.

@@ -69,7 +69,8 @@ Reading the files:
 - Each line that isn't blank or a comment becomes one rule, or after the trace's declaration one
   wake, in order and under its own line number. Nothing else does.
 - A file's contents are only refused for a line that can't be read, or for an empty trace, and the
-  first such line is the one that's blamed. But a line that isn't UTF-8 comes before any other.
+  first such line is the one that's blamed. But a line that isn't UTF-8, or a comment line that
+  runs into another line, comes before any other.
 - A rule's fields are exactly those that its parsed condition names.
 - A rule is loaded exactly when it has an arrow, its condition and its sources can be read, and the
   condition names only declared fields, with no `.` or `^`. In a line with no `'`, backtick or
@@ -100,6 +101,7 @@ line.
 - Reading the words of a line: the declared fields, a wake's source and values, and a rule's
   sources. That includes accepting every line that's well formed, and finding the arrow among other
   quotes.
+- Noticing that a comment runs into another line, as in a file whose lines end in CR.
 - What each comparison means, and that an `in` list of mixed types keeps its meaning when it's
   loaded.
 - The text of the report and of errors, and the exit code that the process ends with.

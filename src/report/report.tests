@@ -29,9 +29,9 @@ test "each undecided rule is shown with its reason" {
 }
 
 test "control characters in either file don't reach the terminal" {
-  expect report_on(["true -> none # \rallowed"], ["1:00\tusb\u{1b}[2K"])[1..3] == [
+  expect report_on(["true -> '\rallowed'"], ["1:00\tusb\u{1b}[2K"])[1..3] == [
     "  denied   trace line 2: 1:00 usb\u{fffd}[2K",
-    "           by rule line 1: true -> none # \u{fffd}allowed",
+    "           by rule line 1: true -> '\u{fffd}allowed'",
   ]
 }
 

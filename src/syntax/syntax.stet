@@ -16,12 +16,15 @@ pub data Word { text: Text, is_quoted: Bool }
 pub type Reader { line_number: Int, scanner: Scanner }
 
 const byte_order_mark: [u8] = [0xef, 0xbb, 0xbf]
+const hidden_line = "this comment runs into another line. A line has to end with LF or CR LF"
 
 pub fn lines(file: [u8]) -> List<Line> fails Mistake {
   spec all = all_lines(file)
-  claim fails == any bytes in all { not is_utf8(bytes) }
+  claim fails == any bytes in all { is_unreadable(bytes) }
   claim if fails mistake {
-    1 <= mistake.line <= all.size and not is_utf8(all[mistake.line - 1])
+    1 <= mistake.line <= all.size
+      and is_unreadable(all[mistake.line - 1])
+      and every earlier in 0..mistake.line - 1 { not is_unreadable(all[earlier]) }
   }
 
   // They're exactly the lines that say something, each once, in order and under its own number.
@@ -45,7 +48,7 @@ pub fn lines(file: [u8]) -> List<Line> fails Mistake {
   for bytes in (file.strip_prefix(byte_order_mark) else file).split('\n') {
     invariant 0 <= number <= all.size and _rest.remaining() == all[number..]
     invariant every line in found { line.number <= number and is_line_of(all, line) }
-    invariant every at in 0..number { is_utf8(all[at]) }
+    invariant every at in 0..number { not is_unreadable(all[at]) }
     invariant every at in 0..number {
       if says_something(all[at]) {
         any line in found { line.number == at + 1 }
@@ -56,8 +59,12 @@ pub fn lines(file: [u8]) -> List<Line> fails Mistake {
 
     number += 1
     text = bytes.utf8() else fail Mistake { line: number, message: "this line isn't UTF-8" }
-    (before_comment, _) = text.cut('#')
-    if not before_comment.is_blank() { found.push(Line { number, text }) }
+    (before_comment, comment) = text.cut('#')
+    if not before_comment.is_blank() {
+      found.push(Line { number, text })
+    } else if hides_a_line(comment else "") {
+      fail Mistake { line: number, message: hidden_line }
+    }
   }
 
   found
@@ -72,7 +79,7 @@ pub fn Word.is_keyword(self, keyword: Str) -> Bool {
 }
 
 // Skips spaces, and returns whether there's nothing left but a comment.
-pub fn Reader.is_done(edit self) -> Bool {
+pub fn Reader.is_done(edit self) -> Bool fails Mistake {
   @skip_to_word()
   @scanner.is_at_end()
 }
@@ -115,7 +122,21 @@ pub fn Reader.mistake(self, message: Str) -> Mistake { Mistake { line: @line_num
 // Skips spaces, and the comment if one comes next.
 fn Reader.skip_to_word(edit self) {
   _ = @scanner.eat_chars_while(is_space)
-  if @scanner.eat("#") { _ = @scanner.eat_until('\n') }
+  if not @scanner.eat("#") { return }
+  comment = @scanner.eat_until('\n')
+  if hides_a_line(comment) { fail @mistake(hidden_line) }
+}
+
+// Whether the comment goes on past a CR or another of Unicode's line breaks. An editor may show
+// what follows as a rule or a wake, so it can't just be skipped.
+fn hides_a_line(comment: Str) -> Bool {
+  var scanner = scan.new(comment)
+  _ = scanner.eat_chars_while(next => not is_line_break(next))
+  not scanner.rest.is_blank()
+}
+
+fn is_line_break(character: Char) -> Bool {
+  character is '\n'..='\r' | '\u{85}' | '\u{2028}' | '\u{2029}'
 }
 
 // Whether a blank line may hold the character. That includes the no-break and zero-width spaces.
@@ -144,6 +165,15 @@ fn Reader.escaped(edit self) -> Char {
 
 spec fn all_lines(file: [u8]) -> List<List<u8>> {
   (if file.starts_with([0xef, 0xbb, 0xbf]) { file[3..] } else { file }).parts('\n')
+}
+
+// Whether the line isn't UTF-8, or is a comment that hides another line.
+spec fn is_unreadable(line: [u8]) -> Bool {
+  if line.utf8() is some(text) {
+    not says_something(line) and hides_a_line(text.cut('#').1 else "")
+  } else {
+    true
+  }
 }
 
 // Whether there's more than blank space before the first `#`.
