@@ -75,6 +75,7 @@ Reading the files:
 - A rule is loaded exactly when it has an arrow, its condition and its sources can be read, and the
   condition names only declared fields, with no `.` or `^`. In a line with no `'`, backtick or
   backslash, the arrow is the first one outside quotes.
+- A trace is only accepted if all its lines can be read, and each wake comes from its own line.
 - A wake's state has only declared fields, and no nulls.
 
 Deciding, for any rules and wakes:

@@ -27,6 +27,17 @@ pub fn parse(file: [u8]) -> Trace fails Mistake {
       }
   }
 
+  // The fields are those of the declaration, and each wake is what was read from its own line. So a
+  // line that can't be read is never let through.
+  claim if succeeds {
+    syntax.lines(file) returns lines
+      and parse_fields(lines[0]) returns fields
+      and identical(result.fields, fields)
+      and every at, line in lines[1..] {
+        parse_wake(line, fields) returns wake and identical(result.wakes[at], wake)
+      }
+  }
+
   claim if succeeds {
     every wake in result.wakes { is_recorded_with(result.fields, wake) }
   }
