@@ -71,6 +71,7 @@ Reading the files:
 - A file's contents are only refused for a line that can't be read, or for an empty trace, and the
   first such line is the one that's blamed. But a line that isn't UTF-8, or a comment line that
   runs into another line, comes before any other.
+- A rule's condition is kept just as it was parsed, unless it has an `in` list of mixed types.
 - A rule's fields are exactly those that its parsed condition names.
 - A rule is loaded exactly when it has an arrow, its condition and its sources can be read, and the
   condition names only declared fields, with no `.` or `^`. In a line with no `'`, backtick or
@@ -103,8 +104,8 @@ line.
   sources. That includes accepting every line that's well formed, and finding the arrow among other
   quotes.
 - Noticing that a comment runs into another line, as in a file whose lines end in CR.
-- What each comparison means, and that an `in` list of mixed types keeps its meaning when it's
-  loaded.
+- What each comparison means, and that a condition with an `in` list of mixed types keeps its
+  meaning when it's loaded.
 - The text of the report and of errors, and the exit code that the process ends with.
 
 Beside the examples, the tests compare the whole report, or the refusal, with a plain model. Its

@@ -6,6 +6,7 @@ import filters { Filter, Operand, Record, Value }
 internal fn expand_mixed_lists(condition: Filter) -> Filter {
   claim every field: Text { names(result, field) == names(condition, field) }
   claim is_plain(result) == is_plain(condition)
+  claim if not has_mixed_list(condition) { identical(result, condition) }
 
   match condition {
     :all_of(parts) => :all_of(parts.map(expand_mixed_lists))
@@ -78,6 +79,19 @@ internal spec fn is_plain(condition: Filter) -> Bool {
     :compare(left, _, right) => not steps_out(left) and not steps_out(right)
     :one_of(operand, _) | :is_null(operand) => not steps_out(operand)
     :exists(_, _) => false
+  }
+}
+
+// Whether some `in` list has two values that `filters` can't compare.
+spec fn has_mixed_list(condition: Filter) -> Bool {
+  match condition {
+    :all_of(parts) | :any_of(parts) | :none_of(parts) => any part in parts { has_mixed_list(part) }
+    :one_of(_, values) => any left in values {
+      any right in values {
+        Filter.compare(:value(left), :equal, :value(right)).matches(Record()) is none
+      }
+    }
+    else => false
   }
 }
 
