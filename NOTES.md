@@ -14,6 +14,14 @@
    lists may differ on other sources. All the rules in a conflict count as having decided the wake.
 5. **Is 100 levels of nesting enough for a condition?** SPEC.md gives no limit, but the `filters`
    parser has that one, counting each `not` and parenthesis. A deeper rule is refused with its line.
+6. **Should a trace that may be damaged be refused?** Here its last line needs no line ending, and a
+   word can hold control characters. So if the recorder dies while writing `charge=41`, the wake is
+   judged as `charge=4` with no warning, and NUL bytes left by a crash become part of a word or a
+   comment. Refusing both would be safer, but would also refuse some traces written by hand.
+7. **Should a wake's time have to look like a time?** Here it's any one word but `fields`. So in
+   `2027-01-06 23:41 lid=closed`, which has no source, `23:41` is taken as the source.
+8. **Should the report flag a source that no wake has?** Traces don't declare their sources, so a
+   misspelled one in a rule, or one in curly quotes or backticks, is loaded and allows nothing.
 
 ## Rules that must always hold
 1. Every wake gets exactly one verdict, and the blocked list has exactly the wakes that were denied.
@@ -33,12 +41,13 @@
 - A field recorded as `null` counts as lacking. So `lid = null` never matches.
 - A rule is also undecided if its answer depends on comparing different types, as `charge < 20` does
   for `charge=low`. `a in (x, y)` means `a = x or a = y`, so the order of its values doesn't matter.
+- `contains`, `starts_with` and `like` need two texts. Anything else, even two numbers, is reported
+  as a comparison of different types.
 - An undecided rule doesn't hold up the verdict, which comes from the rules that do match.
 - Names of fields and sources are case-sensitive, as is `=` on texts. Keywords aren't, and nor are
   `contains`, `starts_with` and `like`.
-- Traces don't declare their sources, so a misspelled source in a rule is loaded and allows nothing.
-- A wake's time is any one word but `fields`. It's only shown, and wakes are reported in the trace's
-  order.
+- A wake's time is only shown, and wakes are reported in the trace's order.
+- Times in a state or a condition are compared to the microsecond.
 - A trace is refused if it has a second `fields` line or declares a field twice, or if a wake
   repeats a field or has an undeclared one.
 - A condition is refused if it uses `.` or `^` to reach a related row.

@@ -42,7 +42,8 @@ Each line is `condition -> sources`, as in [examples/laptop.rules](examples/lapt
 
 - A condition compares state fields by `=`, `!=`, `<`, `<=`, `>`, `>=`, `in (…)`, `contains`,
   `starts_with` or `like`, and joins those by `and`, `or`, `not` and parentheses. Texts go in
-  quotes. `docked` by itself means `docked = true`, and `true` matches every wake.
+  quotes. `docked` by itself means `docked = true`, and `true` matches every wake. A field whose
+  name isn't a plain word, such as `lid-state`, goes in backticks here, but not in the trace.
 - The sources are a list of names, or `any`, or `none`. Quote a name that has spaces.
 
 A rule's specificity is the number of distinct fields that its condition names. Only the most
@@ -111,5 +112,5 @@ line.
 Beside the examples, the tests compare the whole report, or the refusal, with a plain model. Its
 generated files have numbers, texts, dates, times, nulls, lists, every comparison, values of
 different types, undeclared fields, comments and blank lines. The tests also try any text as a
-field, a value and a source, damage the input files, and run 100,000 wakes through the built
-program.
+field, a value and a source, try every kind of space and line ending, damage the input files, and
+run 100,000 wakes through the built program.
