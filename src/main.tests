@@ -23,7 +23,7 @@ test "the example gives its report, from a file or from standard input" with sce
 }
 
 test "the exit code is 0 if no wake is blocked" with scenarios {
-  with_files("true -> any", each("fields lid", "fields lid\n1:00 usb"), () => {
+  with_files("true -> any", each("fields lid\n", "fields lid\n1:00 usb\n"), () => {
     result = run_command("rules trace")
     expect result.exit_code == 0
     expect result.stdout.contains("would have blocked: 0\n")
@@ -41,7 +41,7 @@ test "a reader that goes away ends the tool with 141" with scenarios {
 test "a bad or missing trace is refused by name" with scenarios {
   with_files("true -> any", "fields lid\n1:00 usb dock=true\n", () => {
     expect run_command("rules trace") == refused("trace: line 2: the field `dock` isn't declared")
-    expect run_command("rules -", input: "fields")
+    expect run_command("rules -", input: "fields\n")
       == refused("standard input: line 1: expected a field's name")
     expect run_command("rules absent") == refused("absent: no such file or folder")
   })
@@ -91,7 +91,7 @@ test "a wrong command line is refused, and isn't taken for a verdict" with scena
 test "a no-break space after a value doesn't get a wake past its rule" with scenarios {
   with_files(
     "true -> any\nlid = \"closed\" -> none",
-    "fields lid\n1:00 usb lid=closed\u{a0}",
+    "fields lid\n1:00 usb lid=closed\u{a0}\n",
     () => {
       result = run_command("rules trace")
       expect result.exit_code == 1 and result.stdout.contains("by rule line 2:")

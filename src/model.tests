@@ -216,7 +216,7 @@ fn World.trace_file(self) -> Text {
   @file(
     [@header.written("fields {@declared()}")]
       + @wakes.map(wake => wake.layout.written(wake.written()))
-  )
+  ) + "\n"
 }
 
 fn World.rule_line(self, at: Size) -> Int { line_number(@rules[..at + 1].map(rule => rule.layout)) }

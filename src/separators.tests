@@ -24,7 +24,7 @@ test "any space separates words, and is part of one only inside quotes" {
     "_fields_lid_,_dock_,_mode_",
     "_1:00_usb_lid=closed_dock=true_mode='a_b'_",
     "_2:00_'a_b'_lid=open_# dock=true",
-  ].join("\n")
+  ].join("\n") + "\n"
 
   recorded = traces.parse(spaced.replace("_", gap).bytes)
   expect recorded.fields == Set.of(["lid", "dock", "mode"])

@@ -2,7 +2,7 @@ import traces
 
 // Decides a wake, given as its source and state, against rules that are given as lines.
 fn decided(rule_lines: [Str], wake: Str) -> Decision {
-  recorded = traces.parse("fields lid, power, charge\n1:00 {wake}".bytes)
+  recorded = traces.parse("fields lid, power, charge\n1:00 {wake}\n".bytes)
   decide(policy.parse(rule_lines.join("\n").bytes, recorded.fields), recorded.wakes[0])
 }
 
@@ -102,7 +102,9 @@ test "any field, value and source mean the same in a rule as in a trace" (
       "1 {quoted(source, quote)} {quoted(field, quote)}={quoted(value, quote)}",
       "2 {quoted("{source} ", quote)} {quoted(field, quote)}={quoted(value, quote)}",
       "3 {quoted(source, quote)} {quoted(field, quote)}={quoted("{value} ", quote)}",
-    ].join("\n").bytes
+    ]
+      .map(line => "{line}\n")
+      .join("").bytes
   )
   rule = "{quoted(field, "`")} = {quoted(value, quote)} -> {quoted(source, quote)}"
   rules = policy.parse(rule.bytes, recorded.fields)

@@ -2,7 +2,7 @@ import traces
 
 // Returns the lines of the report on wakes that follow a declaration on line 1.
 fn report_on(rule_lines: [Str], wake_lines: [Str]) -> List<Text> {
-  recorded = traces.parse("fields lid, power, charge\n{wake_lines.join("\n")}".bytes)
+  recorded = traces.parse("fields lid, power, charge\n{wake_lines.join("\n")}\n".bytes)
   rules = policy.parse(rule_lines.join("\n").bytes, recorded.fields)
   var output = List<u8>()
   write(audits.replay(rules, recorded.wakes), bytes => output.extend(bytes))

@@ -1,5 +1,5 @@
 fn recorded(value: Str) -> Value? {
-  parse("fields x\n23:41 alarm x={value}".bytes).wakes[0].state.get("x")
+  parse("fields x\n23:41 alarm x={value}\n".bytes).wakes[0].state.get("x")
 }
 
 fn refusal(file: Str) -> Text {
@@ -8,8 +8,9 @@ fn refusal(file: Str) -> Text {
 }
 
 test "a trace has its fields, and its wakes in the order that they're written" {
-  night =
-    parse("# night\r\nfields lid, power\r\n3:00 \"power button\" lid=closed\r\n\r\n1:00 usb".bytes)
+  night = parse(
+    "# night\r\nfields lid, power\r\n3:00 \"power button\" lid=closed\r\n\r\n1:00 usb\n".bytes
+  )
   expect night.fields == Set.of(["lid", "power"])
   expect night.wakes == [
     Wake {
@@ -56,14 +57,14 @@ test "a quoted value has the escapes of a condition" {
 test "a null isn't recorded" { expect recorded("null") is none }
 
 test "a bad declaration is refused" {
-  expect refusal(each("", "# empty", "1:00 usb lid=open")) == "1: {expected_declaration}"
-  expect refusal("\nfields") == "2: expected a field's name"
-  expect refusal("fields lid, lid") == "1: the field `lid` is declared twice"
+  expect refusal(each("\n", "# empty\n", "1:00 usb lid=open\n")) == "1: {expected_declaration}"
+  expect refusal("\nfields\n") == "2: expected a field's name"
+  expect refusal("fields lid, lid\n") == "1: the field `lid` is declared twice"
 }
 
 test "a second declaration, as in two traces joined together, isn't read as a wake" {
   declaration = each("fields lid", "FIELDS lid, power")
-  expect refusal("{declaration}\n1:00 usb\n{declaration}\n2:00 usb")
+  expect refusal("{declaration}\n1:00 usb\n{declaration}\n2:00 usb\n")
     == "3: a trace declares its fields only once"
 }
 
@@ -78,5 +79,5 @@ test "a bad wake is refused with its line" {
     ("1:00 usb lid=open,power=ac", "expected field=value"),
     ("1:00 usb lid=\"open", "expected a closing quote"),
   )
-  expect refusal("fields lid, power\n0:00 usb\n{wake}") == "3: {message}"
+  expect refusal("fields lid, power\n0:00 usb\n{wake}\n") == "3: {message}"
 }
