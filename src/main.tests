@@ -120,3 +120,46 @@ test "a rule isn't lost in the comment above it" with scenarios {
     expect run_command("rules trace") == refused("rules: line 2: {hidden_line}")
   })
 }
+
+const bag_rules = "true -> any\nlid = \"closed\" -> alarm\n"
+const cut_short = "this line may be cut short. If it's whole, it needs a line ending"
+
+test "a trace whose last line lacks its ending is refused, whatever that line is" with scenarios {
+  (trace_text, line) = each(
+    ("fields lid\n01:10 alarm lid=closed\n03:12 usb lid=clo", 3),
+    ("fields lid\n01:10 alarm lid=closed\n\n# susp", 4),
+    ("fields lid\r\n03:12 usb lid=closed\r", 2),
+    ("fields lid", 1),
+    (" ", 1),
+    ("", 1),
+  )
+  with_files(bag_rules, trace_text, () => {
+    expect run_command("rules trace") == refused("trace: line {line}: {cut_short}")
+  })
+}
+
+test "a trace that's cut short is refused on standard input too" with scenarios {
+  with_files("charge < 10 -> any\n", "", () => {
+    expect run_command("rules -", input: "fields charge\r\n03:12 usb charge=4")
+      == refused("standard input: line 2: {cut_short}")
+  })
+}
+
+test "spaces can follow a trace's last LF, and a rule file needs no last LF" with scenarios {
+  with_files(bag_rules.trim(), "fields lid\r\n03:12\tusb\tlid=closed\r\n  ", () => {
+    stdout = """
+      Verdicts: 1 wake
+        denied   trace line 2: 03:12 usb lid=closed
+                 by rule line 2: lid = "closed" -> alarm
+
+      Wakes that the policy would have blocked: 1
+        trace line 2: 03:12 usb lid=closed
+
+      Rules that never decided a wake: 1
+        rule line 1: true -> any
+          matched 1 wake, but gave way to more specific rules
+
+      """
+    expect run_command("rules trace") == CommandResult { exit_code: 1, stdout }
+  })
+}
