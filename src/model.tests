@@ -277,10 +277,12 @@ fn wakes_counted(count: Int) -> Text {
   if count == 1 { "1 wake" } else { "{count} wakes" }
 }
 
+fn refused(message: Str) -> CommandResult {
+  CommandResult { exit_code: 2, stderr: "wake-audit: {message}\n" }
+}
+
 fn World.expected_result(self) -> CommandResult {
-  if @refusal() is some(message) {
-    return CommandResult { exit_code: 2, stderr: "wake-audit: {message}\n" }
-  }
+  if @refusal() is some(message) { return refused(message) }
 
   World { rules, wakes, .. } = self
   var verdicts = "", blocked = List<Text>(), idle = List<Text>()
@@ -341,6 +343,48 @@ test "a wake with an undeclared field is refused before any rule is" (
 ) with scenarios {
   set_time_limit(120s)
   expect_as_model(World { ..world, undeclared })
+}
+
+// Returns the result if the recorder died when it had only written `written`.
+fn World.result_after_crash(self, written: Str) -> CommandResult {
+  ended_lines = written.count("\n")
+  (_, rest) = written.cut_last('\n')
+  if rest is none or not (rest else "").is_blank() {
+    return refused(
+      "trace: line {ended_lines + 1}: this line may be cut short. If it's whole, it needs a line ending"
+    )
+  }
+
+  if ended_lines < line_number([@header]) {
+    return refused(
+      "trace: line 1: expected the trace to begin with its fields, as in `fields lid, power`"
+    )
+  }
+
+  var kept = @wakes.size
+  while kept > 0 and @wake_line(kept - 1) > ended_lines { kept -= 1 }
+  World { ..self, wakes: @wakes[..kept] }.expected_result()
+}
+
+test "a trace that's cut is refused, or gives the report on the wakes that were whole" (
+  rules: List<ModelRule>,
+  wakes: List<ModelWake>,
+  header: Layout,
+  footer: Fillers,
+  lost: u16,
+) with scenarios {
+  set_time_limit(120s)
+  world = World { rules, wakes, header, footer }
+  (rule_file, trace_file) = (world.rule_file(), world.trace_file())
+
+  // Few cuts would fall at a line's end by chance, so the one before this cut is tried too.
+  cut = trace_file.size - Int(lost) % (trace_file.size + 1)
+  line_start = trace_file[..cut].find_last('\n').map(at => at + 1) else 0
+  scenarios.run(main.main, autostart: false, files: [("rules", rule_file.bytes)], () => {
+    for written in [trace_file[..cut], trace_file[..line_start]] {
+      expect run_command("rules -", input: written) == world.result_after_crash(written)
+    }
+  })
 }
 
 fn allowing(condition: Condition) -> ModelRule {

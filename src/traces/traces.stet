@@ -18,6 +18,13 @@ const expected_declaration =
   "expected the trace to begin with its fields, as in `fields lid, power`"
 
 pub fn parse(file: [u8]) -> Trace fails Mistake {
+  // No trace is accepted unless it has an LF, with only spaces after the last one.
+  claim if succeeds {
+    file.find_last('\n') is some(at)
+      and file[at + 1..].utf8() is some(rest)
+      and rest.is_blank()
+  }
+
   // Each line after the declaration becomes one wake, in order, and nothing else does.
   claim if succeeds {
     syntax.lines(file) returns lines
@@ -64,6 +71,17 @@ pub fn parse(file: [u8]) -> Trace fails Mistake {
   fields = parse_fields(declaration)
   wakes = lines[1..].map(line => parse_wake(line, fields))
   Trace { fields, wakes }
+}
+
+// Wherever a trace is cut, what's left is refused, or has the whole trace's fields and only wakes
+// of the whole trace. A verdict depends on nothing else in the trace.
+pub proof fn a_cut_changes_no_wake(file: [u8], size: Size) {
+  require size <= file.size
+  claim if parse(file[..size]) returns cut and parse(file) returns whole {
+    identical(cut.fields, whole.fields) and every wake in cut.wakes {
+      any same in whole.wakes { identical(wake, same) }
+    }
+  }
 }
 
 fn parse_fields(line: Line) -> Set<Text> {
