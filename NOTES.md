@@ -14,10 +14,8 @@
    lists may differ on other sources. All the rules in a conflict count as having decided the wake.
 5. **Is 100 levels of nesting enough for a condition?** SPEC.md gives no limit, but the `filters`
    parser has that one, counting each `not` and parenthesis. A deeper rule is refused with its line.
-6. **Should a trace that may be damaged be refused?** Here its last line needs no line ending, and a
-   word can hold control characters. So if the recorder dies while writing `charge=41`, the wake is
-   judged as `charge=4` with no warning, and NUL bytes left by a crash become part of a word or a
-   comment. Refusing both would be safer, but would also refuse some traces written by hand.
+6. **Should a trace that may be damaged be refused?** Here a word can hold control characters, so
+   NUL bytes left by a crash become part of a word or a comment.
 7. **Should a wake's time have to look like a time?** Here it's any one word but `fields`. So in
    `2027-01-06 23:41 lid=closed`, which has no source, `23:41` is taken as the source.
 8. **Should the report flag a source that no wake has?** Traces don't declare their sources, so a
@@ -36,6 +34,9 @@
 6. A rule is flagged exactly when it decided no wake.
 7. Each line that isn't blank, a comment or the trace's declaration becomes exactly one rule or one
    wake, or else the file is refused.
+8. No verdict is ever printed from a trace whose last line lacks its ending.
+9. A trace that's cut at any byte is either refused, or gives each wake that it reports the verdict
+   that the whole trace gives it.
 
 ## Other rules
 - A field recorded as `null` counts as lacking. So `lid = null` never matches.
@@ -52,6 +53,7 @@
   repeats a field or has an undeclared one.
 - A condition is refused if it uses `.` or `^` to reach a related row.
 - The first mistake stops the run, with its file and line, and no report. The trace is read first.
+- An empty trace has no LF, so it's refused as cut short. So is one that ends inside a character.
 - Any Unicode space separates words, even a no-break or zero-width one or a byte-order mark, so a
   word that holds one needs quotes. But the spaces in a condition have to be ASCII.
 - Lines end at LF or CR LF. A CR by itself is a space, and so are Unicode's other line breaks. A

@@ -61,6 +61,11 @@ state, as in [examples/night.trace](examples/night.trace):
 A value is a number, `true`, `false`, a date or an RFC 3339 time if it looks like one, and otherwise
 a text. Quote a text that has spaces, commas, quotes or `=`, or that looks like one of the others.
 
+The trace's last line needs a line ending, even if it's a comment, since a recorder that died may
+have cut it short. A trace is refused if it has no LF, or if anything but spaces follows its last
+one. A trace that was cut exactly at a line's end can't be noticed. A rule file's last line needs no
+ending.
+
 In both files, blank lines are skipped, and `#` at the start of a word begins a comment.
 
 The audit is held in memory. A million wakes against 100 rules took about 7 seconds and 800 MB.
@@ -69,9 +74,13 @@ The audit is held in memory. A million wakes against 100 rules took about 7 seco
 Reading the files:
 - Each line that isn't blank or a comment becomes one rule, or after the trace's declaration one
   wake, in order and under its own line number. Nothing else does.
-- A file's contents are only refused for a line that can't be read, or for an empty trace, and the
-  first such line is the one that's blamed. But a line that isn't UTF-8, or a comment line that
-  runs into another line, comes before any other.
+- A file's contents are only refused for a line that can't be read, or for a trace with no
+  declaration, and the first such line is the one that's blamed. But a line that isn't UTF-8, a
+  trace's last line that lacks its ending, or a comment line that runs into another line, comes
+  before any other.
+- A trace is only accepted if it has an LF, and nothing but spaces after the last one.
+- If an acceptable trace is cut at any byte, what's left is refused, or has the same fields and the
+  first of the same wakes. So each of those wakes gets the same verdict.
 - A rule's condition is kept just as it was parsed, unless it has an `in` list of mixed types.
 - A rule's fields are exactly those that its parsed condition names.
 - A rule is loaded exactly when it has an arrow, its condition and its sources can be read, and the
@@ -112,5 +121,5 @@ line.
 Beside the examples, the tests compare the whole report, or the refusal, with a plain model. Its
 generated files have numbers, texts, dates, times, nulls, lists, every comparison, values of
 different types, undeclared fields, comments and blank lines. The tests also try any text as a
-field, a value and a source, try every kind of space and line ending, damage the input files, and
-run 100,000 wakes through the built program.
+field, a value and a source, try every kind of space and line ending, cut generated traces short,
+damage the input files, and run 100,000 wakes through the built program.

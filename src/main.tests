@@ -106,10 +106,13 @@ test "two joined traces are refused, even if each begins with a byte-order mark"
   })
 }
 
+const cut_short = "this line may be cut short. If it's whole, it needs a line ending"
 const hidden_line = "this comment runs into another line. A line has to end with LF or CR LF"
 
 test "a trace whose lines end in CR isn't passed as having no wakes" with scenarios {
   with_files("lid = \"closed\" -> none", "fields lid # night\r1:00 usb lid=closed\r", () => {
+    expect run_command("rules trace") == refused("trace: line 1: {cut_short}")
+    write_file("trace", "fields lid # night\r1:00 usb lid=closed\r\n")
     expect run_command("rules trace") == refused("trace: line 1: {hidden_line}")
   })
 }
@@ -122,7 +125,6 @@ test "a rule isn't lost in the comment above it" with scenarios {
 }
 
 const bag_rules = "true -> any\nlid = \"closed\" -> alarm\n"
-const cut_short = "this line may be cut short. If it's whole, it needs a line ending"
 
 test "a trace whose last line lacks its ending is refused, whatever that line is" with scenarios {
   (trace_text, line) = each(

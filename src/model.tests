@@ -1,6 +1,6 @@
 // Compares the whole command with a slow model of SPEC.md, which calls none of the program's code.
 // The world is small, so that rules often match and tie.
-import server/scenarios { CommandResult, run_command }
+import server/scenarios { CommandResult, run_command, write_file }
 import ./main
 import ./model_layouts { Fillers, Layout, line_number }
 import ./model_values { Comparison, Value, compared }
@@ -382,7 +382,8 @@ test "a trace that's cut is refused, or gives the report on the wakes that were 
   line_start = trace_file[..cut].find_last('\n').map(at => at + 1) else 0
   scenarios.run(main.main, autostart: false, files: [("rules", rule_file.bytes)], () => {
     for written in [trace_file[..cut], trace_file[..line_start]] {
-      expect run_command("rules -", input: written) == world.result_after_crash(written)
+      write_file("trace", written)
+      expect run_command("rules trace") == world.result_after_crash(written)
     }
   })
 }

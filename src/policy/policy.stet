@@ -43,14 +43,16 @@ pub fn parse(file: [u8], declared: Set<Text>) -> List<Rule> fails Mistake {
 
   // Each line becomes one rule, in order, and nothing else does.
   claim if succeeds {
-    syntax.lines(file) returns lines and result.size == lines.size and every at, line in lines {
-      parse_rule(line, declared) returns rule and identical(result[at], rule)
-    }
+    syntax.lines(file, :optional) returns lines
+      and result.size == lines.size
+      and every at, line in lines {
+        parse_rule(line, declared) returns rule and identical(result[at], rule)
+      }
   }
 
   // A file is only refused for a line that's at fault, and the first one is named.
-  claim if syntax.lines(file) fails mistake { fails problem and problem == mistake }
-  claim if syntax.lines(file) returns lines and fails mistake {
+  claim if syntax.lines(file, :optional) fails mistake { fails problem and problem == mistake }
+  claim if syntax.lines(file, :optional) returns lines and fails mistake {
     any at, line in lines {
       mistake.line == line.number
         and parse_rule(line, declared) fails _
@@ -58,7 +60,7 @@ pub fn parse(file: [u8], declared: Set<Text>) -> List<Rule> fails Mistake {
     }
   }
 
-  syntax.lines(file).map(line => parse_rule(line, declared))
+  syntax.lines(file, :optional).map(line => parse_rule(line, declared))
 }
 
 fn parse_rule(line: Line, declared: Set<Text>) -> Rule {

@@ -1,6 +1,8 @@
 // What rule files and traces have in common: numbered lines, comments, words and quoted texts.
 pub module
 
+part cuts
+
 import scan { Scanner }
 
 // Why a file was refused.
@@ -12,19 +14,24 @@ pub data Line { number: Int, text: Str }
 // A name or a value. Quotes keep it from being read as a keyword or a number.
 pub data Word { text: Text, is_quoted: Bool }
 
+// Whether a file's last line has to end with an LF, to show that it wasn't cut short.
+pub type LastEnding = required | optional
+
 // Reads the words of one line.
 pub type Reader { line_number: Int, scanner: Scanner }
 
 const byte_order_mark: [u8] = [0xef, 0xbb, 0xbf]
+const not_utf8 = "this line isn't UTF-8"
+const cut_short = "this line may be cut short. If it's whole, it needs a line ending"
 const hidden_line = "this comment runs into another line. A line has to end with LF or CR LF"
 
-pub fn lines(file: [u8]) -> List<Line> fails Mistake {
+pub fn lines(file: [u8], last_ending: LastEnding) -> List<Line> fails Mistake {
   spec all = all_lines(file)
-  claim fails == any bytes in all { is_unreadable(bytes) }
+  claim fails == any at in 0..all.size { is_unreadable(all, at, last_ending) }
   claim if fails mistake {
     1 <= mistake.line <= all.size
-      and is_unreadable(all[mistake.line - 1])
-      and every earlier in 0..mistake.line - 1 { not is_unreadable(all[earlier]) }
+      and is_unreadable(all, mistake.line - 1, last_ending)
+      and every earlier in 0..mistake.line - 1 { not is_unreadable(all, earlier, last_ending) }
   }
 
   // They're exactly the lines that say something, each once, in order and under its own number.
@@ -44,11 +51,13 @@ pub fn lines(file: [u8]) -> List<Line> fails Mistake {
     every later in 1..result.size { result[later - 1].number < result[later].number }
   }
 
+  contents = file.strip_prefix(byte_order_mark) else file
+  last_number = contents.split('\n').count()
   var found = List<Line>(), number = 0
-  for bytes in (file.strip_prefix(byte_order_mark) else file).split('\n') {
+  for bytes in contents.split('\n') {
     invariant 0 <= number <= all.size and _rest.remaining() == all[number..]
     invariant every line in found { line.number <= number and is_line_of(all, line) }
-    invariant every at in 0..number { not is_unreadable(all[at]) }
+    invariant every at in 0..number { not is_unreadable(all, at, last_ending) }
     invariant every at in 0..number {
       if says_something(all[at]) {
         any line in found { line.number == at + 1 }
@@ -58,7 +67,15 @@ pub fn lines(file: [u8]) -> List<Line> fails Mistake {
     invariant every later in 1..found.size { found[later - 1].number < found[later].number }
 
     number += 1
-    text = bytes.utf8() else fail Mistake { line: number, message: "this line isn't UTF-8" }
+    is_unended = last_ending is :required and number == last_number
+
+    // A cut can fall inside a character.
+    text = bytes.utf8()
+      else fail Mistake { line: number, message: if is_unended { cut_short } else { not_utf8 } }
+    if is_unended and (number == 1 or not text.is_blank()) {
+      fail Mistake { line: number, message: cut_short }
+    }
+
     (before_comment, comment) = text.cut('#')
     if not before_comment.is_blank() {
       found.push(Line { number, text })
@@ -167,13 +184,13 @@ spec fn all_lines(file: [u8]) -> List<List<u8>> {
   (if file.starts_with([0xef, 0xbb, 0xbf]) { file[3..] } else { file }).parts('\n')
 }
 
-// Whether the line isn't UTF-8, or is a comment that hides another line.
-spec fn is_unreadable(line: [u8]) -> Bool {
-  if line.utf8() is some(text) {
-    not says_something(line) and hides_a_line(text.cut('#').1 else "")
-  } else {
-    true
-  }
+// Whether the line isn't UTF-8, lacks an ending that it needs, or is a comment that hides another.
+spec fn is_unreadable(all: [List<u8>], at: Int, last_ending: LastEnding) -> Bool {
+  require 0 <= at < all.size
+
+  text = all[at].utf8() else return true
+  (last_ending is :required and at == all.size - 1 and (all.size == 1 or not text.is_blank()))
+    or (not says_something(all[at]) and hides_a_line(text.cut('#').1 else ""))
 }
 
 // Whether there's more than blank space before the first `#`.

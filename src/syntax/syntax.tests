@@ -4,21 +4,31 @@ fn list_in(text: Str) -> List<Text> {
 }
 
 test "blank lines and comments are skipped, but counted" {
-  expect lines("# note\n\n  a\n \t\r\n  # note\nb".bytes)
+  expect lines("# note\n\n  a\n \t\r\n  # note\nb".bytes, :optional)
     == [Line { number: 3, text: "  a" }, Line { number: 6, text: "b" }]
 }
 
 test "a comment can be indented by anything that a blank line may hold" {
   blank = each("\t", "\u{b}", "\u{c}", "\u{a0}", "\u{feff}")
-  expect lines("a\n{blank}\n{blank}# note".bytes) == [Line { number: 1, text: "a" }]
+  expect lines("a\n{blank}\n{blank}# note".bytes, :optional) == [Line { number: 1, text: "a" }]
 }
 
 test "a byte-order mark is dropped" {
-  expect lines([0xef, 0xbb, 0xbf, 'a']) == [Line { number: 1, text: "a" }]
+  expect lines([0xef, 0xbb, 0xbf, 'a'], :optional) == [Line { number: 1, text: "a" }]
 }
 
 test "bytes that aren't UTF-8 are refused with their line" {
-  expect lines(['a', '\n', 0xff]) fails Mistake { line: 2, .. }
+  expect lines(['a', '\n', 0xff], :optional) fails Mistake { line: 2, .. }
+}
+
+test "anything that a blank line may hold can follow the last line's ending" {
+  rest = each("", " ", "\t", "\r", "\u{85}", "\u{a0}", "\u{feff}")
+  expect lines("a\n{rest}".bytes, :required) == [Line { number: 1, text: "a" }]
+}
+
+test "a line that's cut inside a character is said to be cut short" {
+  expect lines(['a', '\n', 0xc3], :required) fails Mistake { line: 2, message: cut_short }
+  expect lines(['a', '\n', 0xc3, '\n'], :required) fails Mistake { line: 2, message: not_utf8 }
 }
 
 test "a list has bare and quoted words" {

@@ -20,14 +20,12 @@ const expected_declaration =
 pub fn parse(file: [u8]) -> Trace fails Mistake {
   // No trace is accepted unless it has an LF, with only spaces after the last one.
   claim if succeeds {
-    file.find_last('\n') is some(at)
-      and file[at + 1..].utf8() is some(rest)
-      and rest.is_blank()
+    file.find_last('\n') is some(at) and file[at + 1..].utf8() is some(rest) and rest.is_blank()
   }
 
   // Each line after the declaration becomes one wake, in order, and nothing else does.
   claim if succeeds {
-    syntax.lines(file) returns lines
+    syntax.lines(file, :required) returns lines
       and result.wakes.size == lines.size - 1
       and every at, wake in result.wakes {
         wake.line == lines[at + 1].number and wake.text == lines[at + 1].text.trim()
@@ -37,7 +35,7 @@ pub fn parse(file: [u8]) -> Trace fails Mistake {
   // The fields are those of the declaration, and each wake is what was read from its own line. So a
   // line that can't be read is never let through.
   claim if succeeds {
-    syntax.lines(file) returns lines
+    syntax.lines(file, :required) returns lines
       and parse_fields(lines[0]) returns fields
       and identical(result.fields, fields)
       and every at, line in lines[1..] {
@@ -50,8 +48,8 @@ pub fn parse(file: [u8]) -> Trace fails Mistake {
   }
 
   // A trace is only refused for a line that's at fault, and the first one is named.
-  claim if syntax.lines(file) fails mistake { fails problem and problem == mistake }
-  claim if syntax.lines(file) returns lines and fails mistake {
+  claim if syntax.lines(file, :required) fails mistake { fails problem and problem == mistake }
+  claim if syntax.lines(file, :required) returns lines and fails mistake {
     if lines.is_empty() {
       mistake.line == 1
     } else if parse_fields(lines[0]) returns fields {
@@ -66,22 +64,25 @@ pub fn parse(file: [u8]) -> Trace fails Mistake {
     }
   }
 
-  lines = syntax.lines(file)
+  proof syntax.accepted_file_is_ended(file)
+  lines = syntax.lines(file, :required)
   declaration = lines.first() else fail Mistake { line: 1, message: expected_declaration }
   fields = parse_fields(declaration)
   wakes = lines[1..].map(line => parse_wake(line, fields))
   Trace { fields, wakes }
 }
 
-// Wherever a trace is cut, what's left is refused, or has the whole trace's fields and only wakes
-// of the whole trace. A verdict depends on nothing else in the trace.
+// Wherever a trace is cut, what's left is refused, or has the whole trace's fields and the first
+// of its wakes. A verdict depends on nothing else in the trace.
 pub proof fn a_cut_changes_no_wake(file: [u8], size: Size) {
   require size <= file.size
   claim if parse(file[..size]) returns cut and parse(file) returns whole {
-    identical(cut.fields, whole.fields) and every wake in cut.wakes {
-      any same in whole.wakes { identical(wake, same) }
-    }
+    identical(cut.fields, whole.fields)
+      and cut.wakes.size <= whole.wakes.size
+      and every at, wake in cut.wakes { identical(wake, whole.wakes[at]) }
   }
+
+  syntax.a_cut_changes_no_line(file, size)
 }
 
 fn parse_fields(line: Line) -> Set<Text> {

@@ -81,3 +81,8 @@ test "a bad wake is refused with its line" {
   )
   expect refusal("fields lid, power\n0:00 usb\n{wake}\n") == "3: {message}"
 }
+
+test "a line that's cut short is blamed before a bad wake, but after an earlier unreadable line" {
+  expect parse("fields lid\n1:00 usb dock=true\n2:00 us".bytes) fails Mistake { line: 3, .. }
+  expect parse(concat(["fields lid\n", [0xff], "\n2:00 us"])) fails Mistake { line: 2, .. }
+}

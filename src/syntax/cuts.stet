@@ -1,0 +1,90 @@
+// Proofs about a file that may have been cut short. None of this runs.
+part of syntax
+
+// A file that needs its last ending is only accepted if it has an LF, and only spaces after the
+// last.
+pub proof fn accepted_file_is_ended(file: [u8]) {
+  claim if lines(file, :required) succeeds {
+    file.find_last('\n') is some(at) and file[at + 1..].utf8() is some(rest) and rest.is_blank()
+  }
+
+  spec all = all_lines(file)
+  prove if lines(file, :required) succeeds { not is_unreadable(all, all.size - 1, :required) }
+  if file.find_last('\n') is some(at) {
+    lines_around(file, at)
+    parts_one(file[at + 1..], '\n')
+  } else {
+    prove all.size == 1
+  }
+}
+
+// If a file is accepted both whole and cut, the cut one's lines are the first of the whole one's.
+pub proof fn a_cut_changes_no_line(file: [u8], size: Size) {
+  require size <= file.size
+  claim if lines(file[..size], :required) returns cut and lines(file, :required) returns whole {
+    cut.size <= whole.size and every at, line in cut { identical(line, whole[at]) }
+  }
+
+  accepted_file_is_ended(file[..size])
+  if lines(file[..size], :required) returns cut
+      and lines(file, :required) returns whole
+      and file[..size].find_last('\n') is some(end) {
+    spec kept = all_lines(file[..end])
+    lines_around(file, end)
+    lines_around(file[..size], end)
+    parts_one(file[..size][end + 1..], '\n')
+    prove all_lines(file[..size]) == kept + [file[..size][end + 1..]]
+    spec rest = file[..size][end + 1..]
+    utf8_chars_cut(rest, rest.find_or_end('#'))
+    prove not says_something(rest)
+    prove every line in cut { is_line_of(kept, line) }
+    prove every line in cut {
+      any other in whole { other.number == line.number }
+    }
+
+    prove every line in whole {
+      if line.number <= kept.size {
+        any other in cut { other.number == line.number }
+      }
+    }
+
+    same_numbers(cut, whole, kept.size, cut.size)
+  }
+}
+
+proof fn same_numbers(cut: [Line], whole: [Line], limit: Int, count: Int) {
+  require 0 <= count <= cut.size
+  require every later in 1..cut.size { cut[later - 1].number < cut[later].number }
+  require every later in 1..whole.size { whole[later - 1].number < whole[later].number }
+  require every line in cut {
+    line.number <= limit and any other in whole { other.number == line.number }
+  }
+
+  require every line in whole {
+    if line.number <= limit {
+      any other in cut { other.number == line.number }
+    }
+  }
+
+  claim count <= whole.size and every at in 0..count { cut[at].number == whole[at].number }
+
+  numbers_rise(cut)
+  numbers_rise(whole)
+  if count > 0 { same_numbers(cut, whole, limit, count - 1) }
+}
+
+proof fn numbers_rise(found: [Line]) {
+  require every later in 1..found.size { found[later - 1].number < found[later].number }
+  claim every later in 0..found.size {
+    every earlier in 0..later { found[earlier].number < found[later].number }
+  }
+}
+
+proof fn lines_around(file: [u8], at: Int) {
+  require 0 <= at < file.size, file[at] == '\n'
+  claim all_lines(file) == all_lines(file[..at]) + file[at + 1..].parts('\n')
+
+  spec start = if file.starts_with([0xef, 0xbb, 0xbf]) { 3 } else { 0 }
+  prove file[start..] == file[start..at] + ['\n'] + file[at + 1..]
+  parts_join(file[start..at], '\n', file[at + 1..])
+}
