@@ -165,3 +165,38 @@ test "spaces can follow a trace's last LF, and a rule file needs no last LF" wit
     expect run_command("rules trace") == CommandResult { exit_code: 1, stdout }
   })
 }
+
+fn control(number: Str) -> Text { "this line has the control character {number}" }
+
+test "a control character doesn't hide a wake or get it past its rule" with scenarios {
+  (line, number) = each(
+    ("# suspend\u{0}\u{0}\u{0}\u{0}03:12 usb lid=closed\n", "U+0000"),
+    ("03:12 usb lid=closed\u{0}\u{0}\n", "U+0000"),
+    ("03:12 usb lid=closed\u{1b}\n", "U+001B"),
+    ("03:12 usb lid=closed\u{9b}\u{0}\n", "U+009B"),
+    ("\u{0}\u{0}\u{0}\u{0}", "U+0000"),
+  )
+  with_files(bag_rules, "fields lid\n{line}", () => {
+    expect run_command("rules trace") == refused("trace: line 2: {control(number)}")
+  })
+}
+
+test "a rule isn't lost behind NULs in a comment" with scenarios {
+  rules = "true -> any\n# in a bag\u{0}\u{0}lid = \"closed\" -> alarm\n"
+  with_files(rules, "fields lid\n03:12 usb lid=closed\n", () => {
+    expect run_command("rules trace") == refused("rules: line 2: {control("U+0000")}")
+  })
+}
+
+test "the trace's earliest damaged line is blamed before any other mistake" with scenarios {
+  trace_text = [
+    "fields lid",
+    "01:10 alarm colour=red",
+    "03:12 usb lid=\"closed\u{1b}\"",
+    "04:00 usb lid=closed\u{0}",
+    "05:00 usb lid=clo",
+  ].join("\n")
+  with_files(each(bag_rules, "\u{0}"), trace_text, () => {
+    expect run_command("rules trace") == refused("trace: line 3: {control("U+001B")}")
+  })
+}
