@@ -83,3 +83,28 @@ test "however its lines end, a rule file has all its rules or is refused" (rows:
   file = file_of(rows, "true -> usb")
   expect_all_or_refused(rows, () => policy.parse(file.bytes, Set()).size)
 }
+
+// Between them, these have every place that a character can stand.
+const sample_trace = "fields lid, 'a b'\n\n# note\n1:00 usb lid=\"closed\" # note\n"
+const sample_rules = "# note\n\nlid = \"closed\" and `a b` -> usb, 'a b' # note"
+
+test "a control character that isn't a space is refused by its number, wherever it stands" {
+  code = each(0..=0x9f)
+  if code is 9..=13 | 0x20..=0x7e | 0x85 { return }
+
+  is_trace = each(true, false)
+  sample = if is_trace { sample_trace } else { sample_rules }
+  for at in 0..=sample.size {
+    file = "{sample[..at]}{Char(u8(code))}{sample[at..]}"
+    expected = syntax.Mistake {
+      line: sample[..at].count("\n") + 1,
+      message: "this line has the control character U+{code.hex(4).upper_ascii()}",
+    }
+
+    if is_trace {
+      expect traces.parse(file.bytes) fails mistake and mistake == expected
+    } else {
+      expect policy.parse(file.bytes, Set.of(["lid", "a b"])) fails mistake and mistake == expected
+    }
+  }
+}

@@ -34,6 +34,8 @@ pub fn Rule.allows(self, source: Str) -> Bool {
 
 // Reads a rule file for a trace that has the `declared` fields.
 pub fn parse(file: [u8], declared: Set<Text>) -> List<Rule> fails Mistake {
+  claim if succeeds { syntax.is_plain_text(file) }
+
   // No rule that names an undeclared field is ever loaded.
   claim if succeeds {
     every rule in result {

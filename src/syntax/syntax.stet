@@ -203,3 +203,10 @@ spec fn is_line_of(all: [List<u8>], line: Line) -> Bool {
     and line.text.bytes == all[line.number - 1]
     and says_something(line.text.bytes)
 }
+
+// Whether it's all UTF-8, and has no control characters but tab, LF, VT, FF, CR and U+0085.
+pub spec fn is_plain_text(bytes: [u8]) -> Bool {
+  is_utf8(bytes) and every code in utf8_chars(bytes) {
+    9 <= code <= 13 or 0x20 <= code <= 0x7e or code == 0x85 or code >= 0xa0
+  }
+}

@@ -18,6 +18,8 @@ const expected_declaration =
   "expected the trace to begin with its fields, as in `fields lid, power`"
 
 pub fn parse(file: [u8]) -> Trace fails Mistake {
+  claim if succeeds { syntax.is_plain_text(file) }
+
   // No trace is accepted unless it has an LF, with only spaces after the last one.
   claim if succeeds {
     file.find_last('\n') is some(at) and file[at + 1..].utf8() is some(rest) and rest.is_blank()
