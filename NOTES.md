@@ -14,11 +14,9 @@
    lists may differ on other sources. All the rules in a conflict count as having decided the wake.
 5. **Is 100 levels of nesting enough for a condition?** SPEC.md gives no limit, but the `filters`
    parser has that one, counting each `not` and parenthesis. A deeper rule is refused with its line.
-6. **Should a trace that may be damaged be refused?** Here a word can hold control characters, so
-   NUL bytes left by a crash become part of a word or a comment.
-7. **Should a wake's time have to look like a time?** Here it's any one word but `fields`. So in
+6. **Should a wake's time have to look like a time?** Here it's any one word but `fields`. So in
    `2027-01-06 23:41 lid=closed`, which has no source, `23:41` is taken as the source.
-8. **Should the report flag a source that no wake has?** Traces don't declare their sources, so a
+7. **Should the report flag a source that no wake has?** Traces don't declare their sources, so a
    misspelled one in a rule, or one in curly quotes or backticks, is loaded and allows nothing.
 
 ## Rules that must always hold
@@ -34,7 +32,8 @@
 6. A rule is flagged exactly when it decided no wake.
 7. Each line that isn't blank, a comment or the trace's declaration becomes exactly one rule or one
    wake, or else the file is refused.
-8. No verdict is ever printed from a trace whose last line lacks its ending.
+8. No verdict is ever printed from a trace whose last line lacks its ending, or from a file that
+   holds a control character other than tab, LF, VT, FF, CR and U+0085.
 9. A trace that's cut at any byte is either refused, or gives each wake that it reports the verdict
    that the whole trace gives it.
 
@@ -58,5 +57,7 @@
   word that holds one needs quotes. But the spaces in a condition have to be ASCII.
 - Lines end at LF or CR LF. A CR by itself is a space, and so are Unicode's other line breaks. A
   comment that goes on past one is refused, since it could be hiding a rule or a wake.
-- Both files have to be UTF-8. The report shows a tab as a space, and another control character as
-  U+FFFD.
+- A line with a control character is refused by the number of its first one, as in U+001B, even if
+  it also lacks its ending.
+- Both files have to be UTF-8. The report shows a tab as a space, and a line break or a direction
+  mark within a line as U+FFFD.

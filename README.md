@@ -66,7 +66,9 @@ have cut it short. A trace is refused if it has no LF, or if anything but spaces
 one. A trace that was cut exactly at a line's end can't be noticed. A rule file's last line needs no
 ending.
 
-In both files, blank lines are skipped, and `#` at the start of a word begins a comment.
+In both files, blank lines are skipped, and `#` at the start of a word begins a comment. Either
+file is refused if it holds a control character, even in a comment or in quotes. Those are U+0000 to
+U+001F and U+007F to U+009F, except tab, LF, VT, FF, CR and U+0085, which count as spaces.
 
 The audit is held in memory. A million wakes against 100 rules took about 7 seconds and 800 MB.
 
@@ -75,9 +77,10 @@ Reading the files:
 - Each line that isn't blank or a comment becomes one rule, or after the trace's declaration one
   wake, in order and under its own line number. Nothing else does.
 - A file's contents are only refused for a line that can't be read, or for a trace with no
-  declaration, and the first such line is the one that's blamed. But a line that isn't UTF-8, a
-  trace's last line that lacks its ending, or a comment line that runs into another line, comes
-  before any other.
+  declaration, and the first such line is the one that's blamed. But these come before any other,
+  the earliest first: a line that isn't UTF-8 or holds a refused control character, a trace's last
+  line that lacks its ending, and a comment line that runs into another line.
+- A file is only accepted if all of it is UTF-8, with none of the refused control characters.
 - A trace is only accepted if it has an LF, and nothing but spaces after the last one.
 - If an acceptable trace is cut at any byte, what's left is refused, or has the same fields and the
   first of the same wakes. So each of those wakes gets the same verdict.
@@ -121,5 +124,5 @@ line.
 Beside the examples, the tests compare the whole report, or the refusal, with a plain model. Its
 generated files have numbers, texts, dates, times, nulls, lists, every comparison, values of
 different types, undeclared fields, comments and blank lines. The tests also try any text as a
-field, a value and a source, try every kind of space and line ending, cut generated traces short,
-damage the input files, and run 100,000 wakes through the built program.
+field, a value and a source, try every kind of space, line ending and control character, cut
+generated traces short, damage the input files, and run 100,000 wakes through the built program.

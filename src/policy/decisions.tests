@@ -82,8 +82,9 @@ test "the deepest condition that loads can be evaluated" {
   ).fits == [:does_not_match]
 }
 
-// A line can't hold a line break, and there's no escape for one.
-type OneLine = Text where not it.has('\n')
+// A line can't hold an LF or a control character that isn't a space, and they have no escapes.
+type OneLine = Text
+  where it.chars.all(next => Int(next) is 9 | 11..=13 | 0x20..=0x7e | 0x85 | 0xa0..=0x10ffff)
 
 fn quoted(text: Str, quote: Str) -> Text {
   quote + text.replace(`\`, `\\`).replace(quote, `\` + quote) + quote

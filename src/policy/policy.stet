@@ -62,6 +62,7 @@ pub fn parse(file: [u8], declared: Set<Text>) -> List<Rule> fails Mistake {
     }
   }
 
+  proof syntax.accepted_file_is_plain_text(file, :optional)
   syntax.lines(file, :optional).map(line => parse_rule(line, declared))
 }
 

@@ -29,8 +29,8 @@ test "each undecided rule is shown with its reason" {
 }
 
 test "control characters in either file don't reach the terminal" {
-  expect report_on(["true -> '\rallowed'"], ["1:00\tusb\u{1b}[2K"])[1..3] == [
-    "  denied   trace line 2: 1:00 usb\u{fffd}[2K",
+  expect report_on(["true -> '\rallowed'"], ["1:00\t\"usb\u{c}\u{85}\u{202e}[2K\""])[1..3] == [
+    "  denied   trace line 2: 1:00 \"usb\u{fffd}\u{fffd}\u{fffd}[2K\"",
     "           by rule line 1: true -> '\u{fffd}allowed'",
   ]
 }

@@ -1,7 +1,7 @@
 // What rule files and traces have in common: numbered lines, comments, words and quoted texts.
 pub module
 
-part cuts
+part lemmas
 
 import scan { Scanner }
 
@@ -72,6 +72,13 @@ pub fn lines(file: [u8], last_ending: LastEnding) -> List<Line> fails Mistake {
     // A cut can fall inside a character.
     text = bytes.utf8()
       else fail Mistake { line: number, message: if is_unended { cut_short } else { not_utf8 } }
+
+    // This comes before the ending, since an editor may show a last line of NULs as empty.
+    if text.chars.first_where(is_stray_control) is some(stray) {
+      code = Int(stray).hex(4).upper_ascii()
+      fail Mistake { line: number, message: "this line has the control character U+{code}" }
+    }
+
     if is_unended and (number == 1 or not text.is_blank()) {
       fail Mistake { line: number, message: cut_short }
     }
@@ -156,6 +163,10 @@ fn is_line_break(character: Char) -> Bool {
   character is '\n'..='\r' | '\u{85}' | '\u{2028}' | '\u{2029}'
 }
 
+fn is_stray_control(character: Char) -> Bool {
+  character is '\u{0}'..='\u{1f}' | '\u{7f}'..='\u{9f}' and not is_space(character)
+}
+
 // Whether a blank line may hold the character. That includes the no-break and zero-width spaces.
 fn is_space(character: Char) -> Bool {
   claim result == is_blank_char(Int(character))
@@ -184,12 +195,14 @@ spec fn all_lines(file: [u8]) -> List<List<u8>> {
   (if file.starts_with([0xef, 0xbb, 0xbf]) { file[3..] } else { file }).parts('\n')
 }
 
-// Whether the line isn't UTF-8, lacks an ending that it needs, or is a comment that hides another.
+// Whether the line isn't plain text, lacks an ending that it needs, or is a comment that hides
+// another line.
 spec fn is_unreadable(all: [List<u8>], at: Int, last_ending: LastEnding) -> Bool {
   require 0 <= at < all.size
 
   text = all[at].utf8() else return true
-  (last_ending is :required and at == all.size - 1 and (all.size == 1 or not text.is_blank()))
+  not is_plain_text(all[at])
+    or (last_ending is :required and at == all.size - 1 and (all.size == 1 or not text.is_blank()))
     or (not says_something(all[at]) and hides_a_line(text.cut('#').1 else ""))
 }
 

@@ -66,6 +66,7 @@ pub fn parse(file: [u8]) -> Trace fails Mistake {
     }
   }
 
+  proof syntax.accepted_file_is_plain_text(file, :required)
   proof syntax.accepted_file_is_ended(file)
   lines = syntax.lines(file, :required)
   declaration = lines.first() else fail Mistake { line: 1, message: expected_declaration }

@@ -1,5 +1,48 @@
-// Proofs about a file that may have been cut short. None of this runs.
+// Proofs that go from a file's lines to the whole file. None of this runs.
 part of syntax
+
+pub proof fn accepted_file_is_plain_text(file: [u8], last_ending: LastEnding) {
+  claim if lines(file, last_ending) succeeds { is_plain_text(file) }
+
+  if lines(file, last_ending) succeeds {
+    spec all = all_lines(file)
+    prove every at in 0..all.size { not is_unreadable(all, at, last_ending) }
+    prove every line in all { is_plain_text(line) }
+    if file.starts_with([0xef, 0xbb, 0xbf]) {
+      plain_lines(file[3..])
+      prove is_plain_text([0xef, 0xbb, 0xbf])
+      plain_join([0xef, 0xbb, 0xbf], file[3..])
+      prove file == [0xef, 0xbb, 0xbf] + file[3..]
+    } else {
+      plain_lines(file)
+    }
+  }
+}
+
+proof fn plain_lines(bytes: [u8]) {
+  require every line in bytes.parts('\n') { is_plain_text(line) }
+  decreases bytes.size
+  claim is_plain_text(bytes)
+
+  spec end = bytes.find_or_end('\n')
+  prove bytes.parts('\n')[0] == bytes[..end]
+  if end < bytes.size {
+    prove bytes.parts('\n') == [bytes[..end]] + bytes[end + 1..].parts('\n')
+    plain_lines(bytes[end + 1..])
+    prove is_plain_text(['\n'])
+    plain_join(bytes[..end], ['\n'])
+    plain_join(bytes[..end] + ['\n'], bytes[end + 1..])
+    prove bytes == bytes[..end] + ['\n'] + bytes[end + 1..]
+  }
+}
+
+proof fn plain_join(first: [u8], second: [u8]) {
+  require is_plain_text(first), is_plain_text(second)
+  claim is_plain_text(first + second)
+
+  utf8_join(first, second)
+  utf8_chars_join(first, second)
+}
 
 // A file that needs its last ending is only accepted if it has an LF, and only spaces after the
 // last.
