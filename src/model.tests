@@ -251,13 +251,19 @@ fn World.explanation(self, wake: ModelWake) -> List<Text> {
 }
 
 // Returns the first mistake in the trace, or else in the rules.
-fn World.refusal(self) -> Text? {
+fn World.refusal(self) -> Text? { @trace_refusal() else @rule_refusal() }
+
+fn World.trace_refusal(self) -> Text? {
   for at, wake in @wakes {
     if @undeclared is some(field) and (wake.has_nulls or wake.reading(field) is not none) {
       return "trace: line {@wake_line(at)}: the field `{field.name}` isn't declared"
     }
   }
 
+  none
+}
+
+fn World.rule_refusal(self) -> Text? {
   for at, rule in @rules {
     place = "rules: line {@rule_line(at)}"
     if rule.condition.depth() > 100 {
@@ -386,6 +392,53 @@ test "a trace that's cut is refused, or gives the report on the wakes that were 
       expect run_command("rules trace") == world.result_after_crash(written)
     }
   })
+}
+
+table Damage   | bytes: [u8]  | message: Str {
+  nul          | [0]          | "this line has the control character U+0000"
+  escape       | [0x1b]       | "this line has the control character U+001B"
+  last_control | [0xc2, 0x9f] | "this line has the control character U+009F"
+  not_utf8     | [0xff]       | "this line isn't UTF-8"
+}
+
+// Puts each damage, if there is one, at the end of the line that has the same position.
+fn damaged(file: Str, damages: [Damage?]) -> List<u8> {
+  var lines = file.split('\n').map(line => copy line.bytes)
+  for at, damage in damages.first_items(lines.size - 1) {
+    if damage is some(kind) { lines[at].extend(kind.bytes) }
+  }
+
+  lines.join("\n".bytes)
+}
+
+fn first_damage(name: Str, file: Str, damages: [Damage?]) -> Text? {
+  for at, damage in damages.first_items(file.count("\n")) {
+    if damage is some(kind) { return "{name}: line {at + 1}: {kind.message}" }
+  }
+
+  none
+}
+
+test "a file's earliest damage is blamed before its other mistakes, and the trace is read first" (
+  world: World,
+  in_rules: List<Damage?>,
+  in_trace: List<Damage?>,
+) with scenarios {
+  set_time_limit(120s)
+  (rule_file, trace_file) = (world.rule_file() + "\n", world.trace_file())
+  for trace_damage in [in_trace, []] {
+    blamed = first_damage("trace", trace_file, trace_damage)
+      else world.trace_refusal()
+      else first_damage("rules", rule_file, in_rules)
+    expected = blamed.map(message => refused(message)) else world.expected_result()
+    (rules, wakes) = (damaged(rule_file, in_rules), damaged(trace_file, trace_damage))
+    scenarios.run(
+      main.main,
+      autostart: false,
+      files: [("rules", rules[..]), ("trace", wakes[..])],
+      () => { expect run_command("rules trace") == expected },
+    )
+  }
 }
 
 fn allowing(condition: Condition) -> ModelRule {

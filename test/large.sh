@@ -23,3 +23,15 @@ test "$(grep -c '^  allowed ' out)" = 75000
 test "$(grep -c '^  denied ' out)" = 25000
 test "$(grep -c '^  trace line ' out)" = 25000
 grep -qx 'Rules that never decided a wake: 2' out
+
+# Damage at the very end stops the whole report, even through a pipe.
+expect_refused() {
+  code=0
+  { cat trace; printf "$1"; } | "$PROGRAM" rules - > out 2> err || code=$?
+  test "$code" = 2
+  test ! -s out
+  grep -q "standard input: line 100002: .*$2" err
+}
+
+expect_refused '100000 usb lid=clo' 'cut short'
+expect_refused '# suspend\000\000100000 usb lid=closed\n' 'U+0000'

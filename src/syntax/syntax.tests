@@ -31,6 +31,16 @@ test "a line that's cut inside a character is said to be cut short" {
   expect lines(['a', '\n', 0xc3, '\n'], :required) fails Mistake { line: 2, message: not_utf8 }
 }
 
+test "a comment line that runs into another ranks with damage, so the earlier is blamed" {
+  damage = each("a\u{0}\n", "a")
+  expect lines("# note\ra\n{damage}".bytes, :required) fails Mistake {
+    line: 1,
+    message: hidden_line,
+  }
+
+  expect lines("a\u{0}\n# note\ra\n".bytes, :required) fails Mistake { line: 1, .. }
+}
+
 test "a list has bare and quoted words" {
   expect list_in(`a,b , "c, d",'é'`) == ["a", "b", "c, d", "é"]
   expect list_in("0000:00:14.0\r") == ["0000:00:14.0"]
