@@ -1,24 +1,5 @@
 # Notes
 
-## Open questions about the spec
-1. **What is the team's trace format?** SPEC.md gives no sample, so this program defines one: a
-   `fields` line, and then a line for each wake, with its time, its source and `field=value` pairs.
-   If the real format differs, only src/traces has to change. The rule file's
-   `condition -> sources` syntax is ours too.
-2. **What happens to a wake that no rule matches?** Here it's denied, since rules only grant
-   permission, and the report says that no rule matched. The rule `true -> any` allows such wakes.
-3. **Does a rule "need" every field that it names?** Here it does, even if the rest of the condition
-   would settle it. So `lid = "closed" or docked` is undecided for a wake without `docked`.
-   Otherwise a rule could outrank others on the strength of a field that was never recorded.
-4. **When do rules "disagree"?** Here, when one allows this wake's source and another doesn't. Their
-   lists may differ on other sources. All the rules in a conflict count as having decided the wake.
-5. **Is 100 levels of nesting enough for a condition?** SPEC.md gives no limit, but the `filters`
-   parser has that one, counting each `not` and parenthesis. A deeper rule is refused with its line.
-6. **Should a wake's time have to look like a time?** Here it's any one word but `fields`. So in
-   `2027-01-06 23:41 lid=closed`, which has no source, `23:41` is taken as the source.
-7. **Should the report flag a source that no wake has?** Traces don't declare their sources, so a
-   misspelled one in a rule, or one in curly quotes or backticks, is loaded and allows nothing.
-
 ## Rules that must always hold
 1. Every wake gets exactly one verdict, and the blocked list has exactly the wakes that were denied.
 2. Only the most specific matching rules decide a wake, wherever they stand in the file. A rule's
@@ -38,6 +19,18 @@
    that the whole trace gives it.
 
 ## Other rules
+- The trace's format and the rule file's `condition -> sources` are as README.md gives them.
+- A wake that no rule matches is denied, since rules only grant permission, and the report says that
+  no rule matched. The rule `true -> any` allows such wakes.
+- A rule needs every field that it names, even if the rest of the condition would settle it. So
+  `lid = "closed" or docked` is undecided for a wake without `docked`.
+- Rules disagree when one allows this wake's source and another doesn't. Their lists may differ on
+  other sources. All the rules in a conflict count as having decided the wake.
+- A condition can nest 100 deep, counting each `not` and parenthesis. A deeper rule is refused with
+  its line.
+- A wake's time is any one word but `fields`. So in `2027-01-06 23:41 lid=closed`, the source is
+  `23:41`.
+- A source that no wake has isn't flagged, since on most nights most sources never fire.
 - A field recorded as `null` counts as lacking. So `lid = null` never matches.
 - A rule is also undecided if its answer depends on comparing different types, as `charge < 20` does
   for `charge=low`. `a in (x, y)` means `a = x or a = y`, so the order of its values doesn't matter.

@@ -44,7 +44,8 @@ Each line is `condition -> sources`, as in [examples/laptop.rules](examples/lapt
   `starts_with` or `like`, and joins those by `and`, `or`, `not` and parentheses. Texts go in
   quotes. `docked` by itself means `docked = true`, and `true` matches every wake. A field whose
   name isn't a plain word, such as `lid-state`, goes in backticks here, but not in the trace.
-- The sources are a list of names, or `any`, or `none`. Quote a name that has spaces.
+- The sources are a list of names, or `any`, or `none`. Quote a name that has spaces. Check
+  their spelling: a misspelled source allows nothing, and isn't flagged.
 
 A rule's specificity is the number of distinct fields that its condition names. Only the most
 specific matching rules decide a wake, and it's allowed if they all allow its source. It's denied if
