@@ -50,7 +50,7 @@
   word that holds one needs quotes. But the spaces in a condition have to be ASCII.
 - Lines end at LF or CR LF. A CR by itself is a space, and so are Unicode's other line breaks. A
   comment that goes on past one is refused, since it could be hiding a rule or a wake.
-- A line with a control character is refused by the number of its first one, as in U+001B, even if
-  it also lacks its ending.
+- A UTF-8 line with a control character is refused by the number of its first one, as in U+001B,
+  even if it also lacks its ending.
 - Both files have to be UTF-8. The report shows a tab as a space, and a line break or a direction
   mark within a line as U+FFFD.

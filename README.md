@@ -64,8 +64,8 @@ a text. Quote a text that has spaces, commas, quotes or `=`, or that looks like 
 
 The trace's last line needs a line ending, even if it's a comment, since a recorder that died may
 have cut it short. A trace is refused if it has no LF, or if anything but spaces follows its last
-one. A trace that was cut exactly at a line's end can't be noticed. A rule file's last line needs no
-ending.
+one. A trace that was cut exactly at a line's end can't be noticed, and nor can one that was cut in
+the spaces that follow it. A rule file's last line needs no ending.
 
 In both files, blank lines are skipped, and `#` at the start of a word begins a comment. Either
 file is refused if it holds a control character, even in a comment or in quotes. Those are U+0000 to
