@@ -17,6 +17,11 @@
    holds a control character other than tab, LF, VT, FF, CR and U+0085.
 9. A trace that's cut at any byte is either refused, or gives each wake that it reports the verdict
    that the whole trace gives it.
+10. With `--against`, a wake is listed, once, exactly when the usual audits of the two rule files
+    give it different verdicts, and every count agrees with those audits.
+11. Every wake that `--against` lists was decided by a removed rule before, or by an added rule
+    after.
+12. With `--against`, nothing is printed unless all three files were accepted.
 
 ## Other rules
 - The trace's format and the rule file's `condition -> sources` are as README.md gives them.
@@ -44,7 +49,8 @@
 - A trace is refused if it has a second `fields` line or declares a field twice, or if a wake
   repeats a field or has an undeclared one.
 - A condition is refused if it uses `.` or `^` to reach a related row.
-- The first mistake stops the run, with its file and line, and no report. The trace is read first.
+- The first mistake stops the run, with its file and line, and no report. The trace is read first,
+  then RULES, and then OLD, which is checked just as RULES is.
 - An empty trace has no LF, so it's refused as cut short. So is one that ends inside a character.
 - Any Unicode space separates words, even a no-break or zero-width one or a byte-order mark, so a
   word that holds one needs quotes. But the spaces in a condition have to be ASCII.
@@ -54,3 +60,11 @@
   even if it also lacks its ending.
 - Both files have to be UTF-8. The report shows a tab as a space, and a line break or a direction
   mark within a line as U+FFFD.
+- Giving `--against` twice, or without a file, is refused. Like RULES, OLD can't be `-`.
+- In a comparison, a verdict is just allowed or denied. So a denial that becomes a conflict is no
+  change.
+- The spaces that don't count at the ends of a condition are the space, the tab and CR. A no-break
+  space there is part of a field's name, so it makes a different rule.
+- Sources with equally many changed verdicts are in the order that they first appear in the trace.
+  Each list of wakes or rules is in its file's order, and has every copy of a listed rule.
+- In both reports, a number before "wakes" has commas, as in "1,500 wakes", and no other number does.
