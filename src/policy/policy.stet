@@ -9,10 +9,12 @@ import ./conditions
 
 pub type Sources = any_source | only(List<Text>)
 
-// `text` is the line as it was written, and `fields` are those that the condition names.
+// `text` is the line as it was written, and `wording` is its condition, without the spaces at
+// either end. `fields` are those that the condition names.
 pub type Rule {
   pub readonly line: Int,
   pub readonly text: Text,
+  pub readonly wording: Text,
   pub readonly condition: Filter,
   pub readonly fields: Set<Text>,
   pub readonly sources: Sources,
@@ -29,6 +31,15 @@ pub fn Rule.allows(self, source: Str) -> Bool {
   match @sources {
     :any_source => true
     :only(names) => names.has(source)
+  }
+}
+
+// Whether the two allow the same sources, and their conditions are written identically.
+pub fn Rule.is_same_as(self, other: Rule) -> Bool {
+  @wording == other.wording and match (@sources, other.sources) {
+    (:any_source, :any_source) => true
+    (:only(names), :only(other_names)) => Set.of(names) == Set.of(other_names)
+    else => false
   }
 }
 
@@ -107,7 +118,8 @@ fn parse_rule(line: Line, declared: Set<Text>) -> Rule {
     if not declared.has(field) { fail line.mistake(undeclared_message(field, declared)) }
   }
 
-  Rule { line: line.number, text: line.text.trim(), condition, fields, sources }
+  wording = line.text[..at].trim()
+  Rule { line: line.number, text: line.text.trim(), wording, condition, fields, sources }
 }
 
 fn after_arrow(line: Line, at: Size) -> Line { Line { ..line, text: line.text[at + arrow.size..] } }

@@ -78,3 +78,32 @@ test "a condition can nest 100 deep, and no deeper" {
     each(nested("(lid or power and ", 101), nested("(not ", 51), nested("(not ", 100_000))
   ) == "1: in the condition, the filter is nested more than 100 deep"
 }
+
+fn are_same(first: Str, second: Str) -> Bool {
+  rules = parse("{first}\n{second}".bytes, declared.union(Set.of(["lid\u{a0}"])))
+  expect rules[0].is_same_as(rules[1]) == rules[1].is_same_as(rules[0])
+  rules[0].is_same_as(rules[1])
+}
+
+test "a rule is the same whatever its comment, its outer spaces and the way it lists its sources" {
+  (first, second) = each(
+    (`lid = "closed" -> usb, alarm`, `  lid = "closed"   -> alarm, "usb", alarm  # in a bag`),
+    ("lid->any", "\r\t lid \t\r-> ANY"),
+    ("lid -> none", "lid -> None # usb"),
+    (`lid = "->" -> 'a b'`, `lid = "->"->"a b"`),
+  )
+  expect are_same(first, second)
+}
+
+test "a rule is different if its condition is written differently" {
+  condition = each(`lid="a"`, `lid  = "a"`, `lid = 'a'`, `(lid = "a")`, `lid = "a "`, `lid = "A"`)
+  expect not are_same(`lid = "a" -> any`, "{condition} -> any")
+  expect not are_same("true -> any", "TRUE -> any")
+  expect not are_same("lid -> any", "lid\u{a0} -> any")
+}
+
+test "a rule is different if it allows other sources" {
+  lists = ["any", `"any"`, "none", `"none"`, `""`, "usb", "USB", "usb, alarm", `"usb, alarm"`]
+  (first, second) = (each(lists), each(lists))
+  expect are_same("lid -> {first}", "lid -> {second}") == (first == second)
+}
