@@ -1,0 +1,51 @@
+import traces
+
+// The rules and the trace that a Comparison borrows.
+data Edit { old_rules: List<Rule>, new_rules: List<Rule>, wakes: List<Wake> }
+
+// Each wake is given as its source and state.
+fn edit_of(old_lines: [Str], new_lines: [Str], wakes: [Str]) -> Edit {
+  wake_lines = wakes.map(wake => "1:00 {wake}\n").join("")
+  recorded = traces.parse("fields lid, power\n{wake_lines}".bytes)
+  Edit {
+    old_rules: policy.parse(old_lines.join("\n").bytes, recorded.fields),
+    new_rules: policy.parse(new_lines.join("\n").bytes, recorded.fields),
+    wakes: recorded.wakes,
+  }
+}
+
+fn Edit.compared(self) -> Comparison { compare(@old_rules, @new_rules, @wakes) }
+
+test "each changed verdict is listed under its direction, in the trace's order" {
+  wakes = ["alarm", "usb", "wifi", "key", "usb", "alarm"]
+  change = edit_of(["true -> usb, key"], ["true -> alarm, key"], wakes)
+  expect change.compared().newly_blocked() == [1, 4]
+  expect change.compared().newly_allowed() == [0, 5]
+}
+
+test "a wake that keeps its verdict for another reason isn't listed" {
+  denials: List<List<Str>> = [[], ["true -> none"], ["lid -> usb", "power -> none"]]
+  wakes = ["usb lid=true power=true"]
+  change = each(
+    edit_of(each(denials), each(denials), wakes),
+    edit_of(["true -> any"], ["lid -> usb"], wakes),
+  )
+  expect change.compared().newly_blocked() == [] and change.compared().newly_allowed() == []
+}
+
+test "sources come in order of their changed verdicts, even if those cancel out" {
+  wakes = ["wifi", "key lid=true", "alarm lid=true", "usb lid=true", "'usb' power=true", "usb"]
+  expect edit_of(["lid -> any"], ["power -> any"], wakes).compared().tallies() == [
+    Tally { source: "usb", wakes: 3, blocked_before: 2, blocked_after: 2, changed: 2 },
+    Tally { source: "key", wakes: 1, blocked_after: 1, changed: 1 },
+    Tally { source: "alarm", wakes: 1, blocked_after: 1, changed: 1 },
+    Tally { source: "wifi", wakes: 1, blocked_before: 1, blocked_after: 1 },
+  ]
+}
+
+test "many sources that tie stay in the order that they first appear" {
+  sources = List.filled_by(200, at => "s{at * 37 % 200}")
+  change = edit_of([], ["true -> s5"], (sources + sources.reversed()).map(source => source[..]))
+  expect change.compared().tallies().map(tally => tally.source)
+    == ["s5"] + sources.filter(source => source != "s5")
+}
