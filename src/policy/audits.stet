@@ -70,6 +70,6 @@ pub fn Audit.idle_rules(self) -> List<Size> {
   found
 }
 
-fn Audit.has_decided(self, rule_at: Size) -> Bool {
+internal fn Audit.has_decided(self, rule_at: Size) -> Bool {
   @decisions.any(decision => decision.deciders.has(rule_at))
 }

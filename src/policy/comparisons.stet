@@ -17,6 +17,10 @@ pub data Tally {
   changed: Int = 0,
 }
 
+// A rule that only one of the files has, by its position there. It decided `decided` wakes under
+// that file, and `changed` of those have another verdict under the other.
+pub data EditedRule { at: Size, decided: Int, changed: Int }
+
 pub fn compare(old_rules: [Rule], new_rules: [Rule], wakes: [Wake]) -> Comparison {
   Comparison { before: audits.replay(old_rules, wakes), after: audits.replay(new_rules, wakes) }
 }
@@ -46,7 +50,45 @@ pub fn Comparison.tallies(self) -> List<Tally> {
   by_source.values().sorted_by(tally => -tally.changed)
 }
 
+pub fn Comparison.removed_rules(self) -> List<EditedRule> { @rules_only_in(@before, @after.rules) }
+
+pub fn Comparison.added_rules(self) -> List<EditedRule> { @rules_only_in(@after, @before.rules) }
+
+// Returns the positions in the new file of the kept rules that decided a wake before, and decide
+// none after.
+pub fn Comparison.newly_idle_rules(self) -> List<Size> {
+  deciding_before = positions_where(@before.rules.size, at => @before.has_decided(at))
+  @after.idle_rules().filter(at => {
+    deciding_before.any(old_at => @after.rules[at].is_same_as(@before.rules[old_at]))
+  })
+}
+
+fn Comparison.rules_only_in(self, audit: Audit, other_rules: [Rule]) -> List<EditedRule> {
+  unmatched = positions_where(audit.rules.size, at => {
+    not other_rules.any(other => audit.rules[at].is_same_as(other))
+  })
+
+  unmatched.map(at => {
+    decided =
+      positions_where(audit.wakes.size, wake_at => audit.decisions[wake_at].deciders.has(at))
+    EditedRule {
+      at,
+      decided: decided.size,
+      changed: decided.count(wake_at => @has_changed(wake_at)),
+    }
+  })
+}
+
 // A wake that's denied for another reason has kept its verdict.
 fn Comparison.has_changed(self, wake_at: Size) -> Bool {
   @before.decisions[wake_at].verdict.is_allowed != @after.decisions[wake_at].verdict.is_allowed
+}
+
+fn positions_where(size: Size, is_wanted: pure fn(Size) -> Bool) -> List<Size> {
+  var found = List<Size>()
+  for at in 0..size {
+    if is_wanted(at) { found.push(at) }
+  }
+
+  found
 }

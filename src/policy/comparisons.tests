@@ -49,3 +49,49 @@ test "many sources that tie stay in the order that they first appear" {
   expect change.compared().tallies().map(tally => tally.source)
     == ["s5"] + sources.filter(source => source != "s5")
 }
+
+test "moving a rule, copying it or dropping a copy removes and adds nothing" {
+  files: List<List<Str>> = [
+    ["lid -> usb", "power -> any"],
+    ["power -> any", "lid -> usb"],
+    ["lid -> usb", "power -> any", "lid -> 'usb' # again"],
+  ]
+  change = edit_of(each(files), each(files), ["usb lid=true", "alarm power=true"])
+  comparison = change.compared()
+  expect comparison.removed_rules() == [] and comparison.added_rules() == []
+  expect comparison.newly_idle_rules() == []
+}
+
+test "an edited rule is removed and added, with an entry for each copy" {
+  change = edit_of(
+    ["lid -> usb", "true -> any", "lid -> usb"],
+    ["true -> any", "lid -> usb, alarm", "lid and power -> any"],
+    ["usb lid=true", "alarm lid=true", "wifi lid=true", "wifi"],
+  )
+  expect change.compared().removed_rules()
+    == [EditedRule { at: 0, decided: 3, changed: 1 }, EditedRule { at: 2, decided: 3, changed: 1 }]
+  expect change.compared().added_rules()
+    == [EditedRule { at: 1, decided: 3, changed: 1 }, EditedRule { at: 2, decided: 0, changed: 0 }]
+}
+
+test "an added rule that allows a wake in a conflict has still decided it" {
+  change = edit_of(["true -> any"], ["lid -> usb", "power -> none"], ["usb lid=true power=true"])
+  expect change.compared().added_rules()
+    == [EditedRule { at: 0, decided: 1, changed: 1 }, EditedRule { at: 1, decided: 1, changed: 1 }]
+}
+
+test "a rule is newly idle only if it was kept, decided a wake before and decides none after" {
+  change = edit_of(
+    ["lid -> usb", "true -> any", "not lid -> any", "power -> any"],
+    [
+      "true -> any",
+      "lid -> usb",
+      "lid and power -> any",
+      "not lid -> any",
+      "lid -> usb",
+      "power -> usb",
+    ],
+    ["usb lid=true power=true", "usb"],
+  )
+  expect change.compared().newly_idle_rules() == [1, 4]
+}
