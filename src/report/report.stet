@@ -1,10 +1,11 @@
-// Puts an audit into words.
+// Puts an audit, or a comparison of two, into words.
 pub module
 
 import policy { Rule }
 import printf
 import traces { Wake }
 import policy/audits { Audit }
+import policy/comparisons { Comparison, EditedRule }
 import policy/decisions { Decision }
 
 // Lines up an explanation with the wake above it.
@@ -16,18 +17,59 @@ pub fn write<E>(audit: Audit, add: fn([u8]) fails E) fails E {
   add("\n")
   write_blocked(audit, line => add(printable(line)))
   add("\n")
-  write_idle_rules(audit, line => add(printable(line)))
+  write_idle_rules(
+    "Rules that never decided a wake",
+    audit,
+    audit.idle_rules(),
+    line => add(printable(line)),
+  )
+}
+
+// Like `write`, for the report that `--against` asks for.
+pub fn write_comparison<E>(comparison: Comparison, add: fn([u8]) fails E) fails E {
+  write_comparison_lines(comparison, line => add(printable(line)))
+}
+
+fn write_comparison_lines<E>(comparison: Comparison, print: fn(Str) fails E) fails E {
+  Comparison { before, after } = comparison
+  print("Compared: {blocked_counts(after.wakes.size, before.blocked().size, after.blocked().size)}")
+  for tally in comparison.tallies() {
+    print(
+      "  {tally.source}: {blocked_counts(tally.wakes, tally.blocked_before, tally.blocked_after)}"
+    )
+  }
+
+  print("")
+  write_changed_wakes("Newly blocked", comparison, comparison.newly_blocked(), print)
+  print("")
+  write_changed_wakes("Newly allowed", comparison, comparison.newly_allowed(), print)
+  print("")
+  write_edited_rules("Rules removed", before, comparison.removed_rules(), print)
+  print("")
+  write_edited_rules("Rules added", after, comparison.added_rules(), print)
+  print("")
+  write_idle_rules(
+    "Kept rules that no longer decide a wake",
+    after,
+    comparison.newly_idle_rules(),
+    print,
+  )
 }
 
 fn write_verdicts<E>(audit: Audit, print: fn(Str) fails E) fails E {
   print("Verdicts: {count_wakes(audit.wakes.size)}")
   for at, wake in audit.wakes {
-    decision = audit.decisions[at]
-    verdict = if decision.verdict.is_allowed { "allowed" } else { "denied " }
+    verdict = if audit.decisions[at].verdict.is_allowed { "allowed" } else { "denied " }
     print("  {verdict}  {wake_label(wake)}")
-    for line in reasons(audit.rules, wake, decision) { print(indent + line) }
-    for line in undecided_notes(audit.rules, wake, decision) { print(indent + line) }
+    write_explanation(audit, at, indent, print)
   }
+}
+
+fn write_explanation<E>(audit: Audit, wake_at: Size, margin: Str, print: fn(Str) fails E) fails E {
+  wake = audit.wakes[wake_at]
+  decision = audit.decisions[wake_at]
+  for line in reasons(audit.rules, wake, decision) { print(margin + line) }
+  for line in undecided_notes(audit.rules, wake, decision) { print(margin + line) }
 }
 
 fn write_blocked<E>(audit: Audit, print: fn(Str) fails E) fails E {
@@ -36,12 +78,40 @@ fn write_blocked<E>(audit: Audit, print: fn(Str) fails E) fails E {
   for at in blocked { print("  {wake_label(audit.wakes[at])}") }
 }
 
-fn write_idle_rules<E>(audit: Audit, print: fn(Str) fails E) fails E {
-  idle = audit.idle_rules()
-  print("Rules that never decided a wake: {idle.size}")
+fn write_idle_rules<E>(heading: Str, audit: Audit, idle: [Size], print: fn(Str) fails E) fails E {
+  print("{heading}: {idle.size}")
   for at in idle {
     print("  {rule_label(audit.rules[at])}")
     print("    {why_idle(audit, at)}")
+  }
+}
+
+fn write_changed_wakes<E>(
+  heading: Str,
+  comparison: Comparison,
+  changed: [Size],
+  print: fn(Str) fails E,
+) fails E {
+  print("{heading}: {changed.size}")
+  for at in changed {
+    print("  {wake_label(comparison.after.wakes[at])}")
+    print("    before:")
+    write_explanation(comparison.before, at, "      ", print)
+    print("    after:")
+    write_explanation(comparison.after, at, "      ", print)
+  }
+}
+
+fn write_edited_rules<E>(heading: Str, audit: Audit, edited: [EditedRule], print: fn(Str) fails E)
+    fails E {
+  print("{heading}: {edited.size}")
+  for rule in edited {
+    print("  {rule_label(audit.rules[rule.at])}")
+    if rule.decided == 0 {
+      print("    {why_idle(audit, rule.at)}")
+    } else {
+      print("    decided {count_wakes(rule.decided)}, of which {rule.changed} changed verdict")
+    }
   }
 }
 
@@ -86,6 +156,10 @@ fn undecided_notes(rules: [Rule], wake: Wake, decision: Decision) -> List<Text> 
   }
 
   notes
+}
+
+fn blocked_counts(wakes: Int, before: Int, after: Int) -> Text {
+  "{count_wakes(wakes)}, blocked {before} before and {after} after"
 }
 
 fn count_wakes(count: Int) -> Text { count.with_noun("wake", "wakes") }

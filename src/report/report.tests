@@ -72,3 +72,71 @@ test "with no wakes, every rule is flagged" {
     "    matched 0 wakes",
   ]
 }
+
+// Like `report_on`, for a comparison.
+fn comparison_of(old_lines: [Str], new_lines: [Str], wake_lines: [Str]) -> List<Text> {
+  recorded = traces.parse("fields lid, power, charge\n{wake_lines.join("\n")}\n".bytes)
+  old_rules = policy.parse(old_lines.join("\n").bytes, recorded.fields)
+  new_rules = policy.parse(new_lines.join("\n").bytes, recorded.fields)
+  var output = List<u8>()
+  comparison = comparisons.compare(old_rules, new_rules, recorded.wakes)
+  write_comparison(comparison, bytes => output.extend(bytes))
+  output.utf8_lossy().lines().map(line => copy line)
+}
+
+test "a comparison shows each rule with its own file's line number, text and counts" {
+  old_lines = ["true -> any", "lid -> usb", "charge < 9 -> any"]
+  new_lines = ["lid -> 'usb' # kept", "power -> none", "true -> any", "lid and charge -> any"]
+  wakes = ["1 usb lid=true power=true", "2 alarm lid=true charge=true"]
+  expect comparison_of(old_lines, new_lines, wakes) == [
+    "Compared: 2 wakes, blocked 1 before and 1 after",
+    "  usb: 1 wake, blocked 0 before and 1 after",
+    "  alarm: 1 wake, blocked 1 before and 0 after",
+    "",
+    "Newly blocked: 1",
+    "  trace line 2: 1 usb lid=true power=true",
+    "    before:",
+    "      by rule line 2: lid -> usb",
+    "      undecided for rule line 3: the wake lacks charge",
+    "    after:",
+    "      equally specific rules disagree:",
+    "        allowed by rule line 1: lid -> 'usb' # kept",
+    "        denied by rule line 2: power -> none",
+    "      undecided for rule line 4: the wake lacks charge",
+    "",
+    "Newly allowed: 1",
+    "  trace line 3: 2 alarm lid=true charge=true",
+    "    before:",
+    "      by rule line 2: lid -> usb",
+    "      undecided for rule line 3: it compares values of different types",
+    "    after:",
+    "      by rule line 4: lid and charge -> any",
+    "      undecided for rule line 2: the wake lacks power",
+    "",
+    "Rules removed: 1",
+    "  rule line 3: charge < 9 -> any",
+    "    matched 0 wakes; undecided for 2 wakes",
+    "",
+    "Rules added: 2",
+    "  rule line 2: power -> none",
+    "    decided 1 wake, of which 1 changed verdict",
+    "  rule line 4: lid and charge -> any",
+    "    decided 1 wake, of which 1 changed verdict",
+    "",
+    "Kept rules that no longer decide a wake: 0",
+  ]
+}
+
+test "a kept rule that no longer decides is shown as it's written now" {
+  new_lines = ["lid -> any", "true -> 'usb' # kept"]
+  expect comparison_of(["true -> usb"], new_lines, ["1 usb lid=true"]).last_items(3) == [
+    "Kept rules that no longer decide a wake: 1",
+    "  rule line 2: true -> 'usb' # kept",
+    "    matched 1 wake, but gave way to more specific rules",
+  ]
+}
+
+test "a source is named without its quotes, and its control characters don't reach the terminal" {
+  expect comparison_of([], [], ["1 'it\\'s\ta\rb\u{202e}'"])[1]
+    == "  it's a\u{fffd}b\u{fffd}: 1 wake, blocked 1 before and 1 after"
+}
