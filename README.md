@@ -73,6 +73,51 @@ U+001F and U+007F to U+009F, except tab, LF, VT, FF, CR and U+0085, which count 
 
 The audit is held in memory. A million wakes against 100 rules took about 7 seconds and 800 MB.
 
+## Comparing two rule files
+To see what an edit of the rules does, give the old file with `--against`:
+
+    tmp/main --against old.rules new.rules night.trace
+
+That replays the trace under the old rules ("before") and the new ones ("after"), and prints this in
+place of the usual report:
+
+    Compared: 3 wakes, blocked 0 before and 1 after
+      usb: 2 wakes, blocked 0 before and 1 after
+      alarm: 1 wake, blocked 0 before and 0 after
+
+    Newly blocked: 1
+      trace line 3: 01:17 usb lid=closed
+        before:
+          by rule line 1: true -> any
+        after:
+          by rule line 1: lid = "closed" -> alarm
+
+    Newly allowed: 0
+
+    Rules removed: 0
+
+    Rules added: 1
+      rule line 1: lid = "closed" -> alarm
+        decided 2 wakes, of which 1 changed verdict
+
+    Kept rules that no longer decide a wake: 0
+
+The sources with the most changed verdicts come first. A wake is listed only if it goes from allowed
+to denied or back, and not if just the reason changed. A removed or added rule has the number of
+wakes that it decided under its own file. If it decided none, so that the edit went untried, it has
+the usual report's line, such as "matched 0 wakes". The last list has the kept rules that decided a
+wake before, and decide none after.
+
+Two rules are the same if they allow the same sources and their conditions are written identically,
+apart from spaces at either end. So a rule's place, its comment, and the order, quoting or repeating
+of its sources don't matter, but `lid="closed"` isn't the same as `lid = "closed"`. An old rule is
+removed if the new file has none the same. A new rule is added if the old file has none the same,
+and otherwise kept. So an edited rule is both removed and added, and dropping one of two copies
+removes nothing.
+
+The exit code is 0 if no verdict changed, even with blocked wakes or changed rules, and 1 if any
+did. Codes 2 and 3 are as above.
+
 ## What's proved
 Reading the files:
 - Each line that isn't blank or a comment becomes one rule, or after the trace's declaration one

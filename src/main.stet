@@ -7,15 +7,20 @@ import syntax
 import system
 import traces
 import policy/audits
+import policy/comparisons
 
 // Replays a recorded trace of wakes against a file of wake-permission rules.
 // Exits with 1 if the rules would have blocked a wake, and with 2 if a file is refused.
+// With --against, it exits with 1 only if a verdict changed.
 data Options {
   rule_file: cli.File,         // one `condition -> sources` on each line
   trace_file: cli.FileOrDash,  // the recorded wakes, or - for standard input
+  old_file: cli.File?,         // show what changes from the rule file OLD to RULES
 }
 
-Options is cli.Cli { rule_file as "RULES", trace_file as "TRACE" }
+Options is cli.Cli {
+  rule_file as "RULES", trace_file as "TRACE", old_file as "--against OLD"
+}
 
 // The ways that a run can fail. Each one holds the message for the user.
 type Failure = bad_input(Text) | lost_output(Text)
@@ -30,7 +35,7 @@ fn load<T: Owned>(path: Path?, parse: fn([u8]) -> T fails syntax.Mistake) -> T {
   }
 }
 
-fn run(options: Options) -> u8 {
+fn run_audit(options: Options) -> u8 {
   // Each parser gets all that was read.
   claim before traces.parse(file) {
     last io.Reader.read_all returned contents and file == contents
@@ -68,11 +73,37 @@ fn run(options: Options) -> u8 {
   recorded = load(options.trace_file.path(), traces.parse)
   rules = load(options.rule_file.path(), file => policy.parse(file, recorded.fields))
   audit = audits.replay(rules, recorded.wakes)
-  io.with_stdout(add => report.write(audit, add)) catch e {
-    fail Failure.lost_output("the report is incomplete: {e.text()}")
-  }
+  io.with_stdout(add => report.write(audit, add)) catch e { fail incomplete_report(e) }
 
   if audit.blocked().is_empty() { 0 } else { 1 }
+}
+
+fn run_comparison(options: Options, old_path: Path) -> u8 {
+  recorded = load(options.trace_file.path(), traces.parse)
+  new_rules = load(options.rule_file.path(), file => policy.parse(file, recorded.fields))
+  old_rules = load(old_path, file => policy.parse(file, recorded.fields))
+  comparison = comparisons.compare(old_rules, new_rules, recorded.wakes)
+  io.with_stdout(add => report.write_comparison(comparison, add)) catch e {
+    fail incomplete_report(e)
+  }
+
+  if comparison.newly_blocked().is_empty() and comparison.newly_allowed().is_empty() {
+    0
+  } else {
+    1
+  }
+}
+
+fn run(options: Options) -> u8 {
+  if options.old_file is some(file) {
+    run_comparison(options, file.path())
+  } else {
+    run_audit(options)
+  }
+}
+
+fn incomplete_report(cause: io.Error) -> Failure {
+  :lost_output("the report is incomplete: {cause.text()}")
 }
 
 // Prints the message on standard error, with any control characters escaped, and returns the code.
@@ -81,7 +112,7 @@ fn report_error(exit_code: u8, message: Str) -> u8 {
 }
 
 fn main() -> u8 {
-  options = cli.read<Options>("wake-audit") catch e { return cli.report(e) }
+  options = cli.read<Options>("wake-audit", reject_repeats: true) catch e { return cli.report(e) }
   run(options) catch failure {
     match failure {
       :bad_input(message) => report_error(2, message)

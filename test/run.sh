@@ -24,6 +24,12 @@ expect_exit 2 "$PROGRAM" bad.rules "$examples/night.trace"
 grep -q 'bad.rules: line 2: `fan`' err
 test ! -s out
 
+printf 'true -> any\n' > old.rules
+expect_exit 1 "$PROGRAM" --against old.rules "$examples/laptop.rules" "$examples/night.trace"
+grep -qx 'Compared: 4 wakes, blocked 0 before and 2 after' out
+expect_exit 0 "$PROGRAM" --against=old.rules old.rules "$examples/night.trace"
+
 if [ -w /dev/full ]; then
   expect_exit 3 sh -c '"$@" > /dev/full' sh "$PROGRAM" "$examples/laptop.rules" "$examples/night.trace"
+  expect_exit 3 sh -c '"$@" > /dev/full' sh "$PROGRAM" --against old.rules old.rules "$examples/night.trace"
 fi
