@@ -23,10 +23,12 @@ type Condition =
   | both(Condition, Condition)
   | either(Condition, Condition)
 
+// With `is_respelled`, the same sources are written another way.
 data ModelRule {
   condition: Condition,
   allows_alarm: Bool,
   allows_usb: Bool,
+  is_respelled: Bool = false,
   layout: Layout = Layout {},
 }
 
@@ -161,7 +163,18 @@ table written_sources(allows_alarm: Bool, allows_usb: Bool) -> Str {
   false | false => "none"
 }
 
+table respelled_sources(allows_alarm: Bool, allows_usb: Bool) -> Str {
+  true  | true  => "ANY"
+  true  | false => "alarm,'power_button', alarm"
+  false | true  => "\"usb\", usb"
+  false | false => "None"
+}
+
 fn ModelRule.written(self) -> Text {
+  if @is_respelled {
+    return "{@condition.written()}->{respelled_sources(@allows_alarm, @allows_usb)}"
+  }
+
   "{@condition.written()} -> {written_sources(@allows_alarm, @allows_usb)}"
 }
 
@@ -287,13 +300,26 @@ fn refused(message: Str) -> CommandResult {
   CommandResult { exit_code: 2, stderr: "wake-audit: {message}\n" }
 }
 
+fn World.wake_label(self, at: Size) -> Text {
+  "trace line {@wake_line(at)}: {@wakes[at].layout.shown(@wakes[at].written())}"
+}
+
+fn World.idle_entry(self, at: Size) -> Text {
+  matched = @wakes.count(wake => @rules[at].matches(wake))
+  undecided = @wakes.count(wake => @rules[at].why_undecided(wake) is not none)
+  var entry = "  {@rule_label(at)}\n    matched {wakes_counted(matched)}"
+  if matched > 0 { entry.add(", but gave way to more specific rules") }
+  if undecided > 0 { entry.add("; undecided for {wakes_counted(undecided)}") }
+  "{entry}\n"
+}
+
 fn World.expected_result(self) -> CommandResult {
   if @refusal() is some(message) { return refused(message) }
 
   World { rules, wakes, .. } = self
   var verdicts = "", blocked = List<Text>(), idle = List<Text>()
   for at, wake in wakes {
-    label = "trace line {@wake_line(at)}: {wake.layout.shown(wake.written())}\n"
+    label = "{@wake_label(at)}\n"
     verdicts.add(if is_allowed(rules, wake) { "  allowed  {label}" } else { "  denied   {label}" })
     for line in @explanation(wake) { verdicts.add("           {line}\n") }
     if not is_allowed(rules, wake) { blocked.push("  {label}") }
@@ -301,12 +327,7 @@ fn World.expected_result(self) -> CommandResult {
 
   for at, rule in rules {
     if wakes.any(wake => rule.decides(rules, wake)) { continue }
-    matched = wakes.count(wake => rule.matches(wake))
-    undecided = wakes.count(wake => rule.why_undecided(wake) is not none)
-    var entry = "  {@rule_label(at)}\n    matched {wakes_counted(matched)}"
-    if matched > 0 { entry.add(", but gave way to more specific rules") }
-    if undecided > 0 { entry.add("; undecided for {wakes_counted(undecided)}") }
-    idle.push("{entry}\n")
+    idle.push(@idle_entry(at))
   }
 
   CommandResult {
@@ -460,4 +481,160 @@ test "every list of two values is the model's" with scenarios {
   first = each(Value.all)
   rules = Value.all.map(second => allowing(:listed(:charge, [first, second])))
   expect_as_model(World { rules, wakes: wake_for_each_value() })
+}
+
+// The rest of this file models `--against`. Both worlds have the same trace.
+data Change { before: World, after: World }
+
+fn ModelRule.is_same_as(self, other: ModelRule) -> Bool {
+  @condition.written() == other.condition.written()
+    and @allows_alarm == other.allows_alarm
+    and @allows_usb == other.allows_usb
+}
+
+fn World.has_same(self, rule: ModelRule) -> Bool { @rules.any(other => other.is_same_as(rule)) }
+
+fn World.decided_by(self, rule: ModelRule) -> List<ModelWake> {
+  @wakes.filter(wake => rule.decides(@rules, wake))
+}
+
+fn Change.alters(self, wake: ModelWake) -> Bool {
+  is_allowed(@before.rules, wake) != is_allowed(@after.rules, wake)
+}
+
+fn Change.counts(self, wakes: [ModelWake]) -> Text {
+  before = wakes.count(wake => not is_allowed(@before.rules, wake))
+  after = wakes.count(wake => not is_allowed(@after.rules, wake))
+  "{wakes_counted(wakes.size)}, blocked {before} before and {after} after\n"
+}
+
+fn Change.source_lines(self) -> Text {
+  var sources = List<Source>(), lines = ""
+  for wake in @after.wakes { sources.push_unique(wake.source) }
+  for changes in reverse 0..=@after.wakes.size {
+    for source in sources {
+      own = @after.wakes.filter(wake => wake.source == source)
+      if own.count(wake => @alters(wake)) == changes {
+        lines.add("  {source.name}: {@counts(own)}")
+      }
+    }
+  }
+
+  lines
+}
+
+fn Change.wake_entries(self, is_allowed_after: Bool) -> List<Text> {
+  var entries = List<Text>()
+  for at, wake in @after.wakes {
+    if not @alters(wake) or is_allowed(@after.rules, wake) != is_allowed_after { continue }
+    before = @before.explanation(wake).map(line => "      {line}\n").join("")
+    after = @after.explanation(wake).map(line => "      {line}\n").join("")
+    entries.push("  {@after.wake_label(at)}\n    before:\n{before}    after:\n{after}")
+  }
+
+  entries
+}
+
+fn Change.rule_entries(self, own: World, other: World) -> List<Text> {
+  var entries = List<Text>()
+  for at, rule in own.rules {
+    if other.has_same(rule) { continue }
+    decided = own.decided_by(rule)
+    changed = decided.count(wake => @alters(wake))
+    counts = "decided {wakes_counted(decided.size)}, of which {changed} changed verdict"
+    entries.push(
+      if decided.is_empty() { own.idle_entry(at) } else { "  {own.rule_label(at)}\n    {counts}\n" }
+    )
+  }
+
+  entries
+}
+
+fn Change.kept_entries(self) -> List<Text> {
+  var entries = List<Text>()
+  for at, rule in @after.rules {
+    had_decided = @before.has_same(rule) and not @before.decided_by(rule).is_empty()
+    if had_decided and @after.decided_by(rule).is_empty() { entries.push(@after.idle_entry(at)) }
+  }
+
+  entries
+}
+
+fn section(heading: Str, entries: [Text]) -> Text {
+  "\n{heading}: {entries.size}\n{entries.join("")}"
+}
+
+fn Change.expected_result(self) -> CommandResult {
+  if @after.refusal() is some(message) { return refused(message) }
+  if @before.rule_refusal() is some(message) { return refused("old.{message}") }
+
+  CommandResult {
+    exit_code: if @after.wakes.any(wake => @alters(wake)) { 1 } else { 0 },
+    stdout: "Compared: {@counts(@after.wakes)}{@source_lines()}"
+      + section("Newly blocked", @wake_entries(false))
+      + section("Newly allowed", @wake_entries(true))
+      + section("Rules removed", @rule_entries(@before, @after))
+      + section("Rules added", @rule_entries(@after, @before))
+      + section("Kept rules that no longer decide a wake", @kept_entries()),
+  }
+}
+
+fn expect_compared_as_model(before: World, new_rules: [ModelRule]) {
+  after = World { ..before, rules: new_rules }
+  (old_file, new_file, trace_file) = (before.rule_file(), after.rule_file(), after.trace_file())
+  files = [("old.rules", old_file.bytes), ("rules", new_file.bytes), ("trace", trace_file.bytes)]
+  scenarios.run(main.main, autostart: false, files: files, () => {
+    expect run_command("--against old.rules rules trace")
+      == Change { before, after }.expected_result()
+  })
+}
+
+// Two unrelated files would seldom share a rule, so the new one is made by editing the old.
+type Step =
+  | insert(place: u8, ModelRule)
+  | remove(place: u8)
+  | exchange(first: u8, second: u8)
+  | duplicate(from: u8, to: u8)
+  | respell(place: u8, Layout)
+  | toggle_usb(place: u8)
+
+fn Step.apply(self, edit rules: List<ModelRule>) {
+  size = rules.size
+  match self {
+    :insert(place, rule) => rules.insert(Int(place) % (size + 1), rule)
+    _ if size == 0 => {}
+    :remove(place) => _ = rules.remove(Int(place) % size)
+    :exchange(first, second) => rules.swap(Int(first) % size, Int(second) % size)
+    :duplicate(from, to) => rules.insert(Int(to) % (size + 1), rules[Int(from) % size])
+    :respell(place, layout) => {
+      edit rule = rules[Int(place) % size]
+      rule.is_respelled = not rule.is_respelled
+      rule.layout = layout
+    }
+    :toggle_usb(place) => {
+      edit rule = rules[Int(place) % size]
+      rule.allows_usb = not rule.allows_usb
+    }
+  }
+}
+
+test "the comparison of an edited file with the original is the model's" (
+  rules: List<ModelRule>,
+  wakes: List<ModelWake>,
+  steps: List<Step>,
+) with scenarios {
+  set_time_limit(120s)
+  var edited = copy rules
+  for step in steps { step.apply(edit edited) }
+  expect_compared_as_model(World { rules, wakes }, edited)
+}
+
+test "a comparison blames an undeclared field in RULES before one in OLD" (
+  old_rules: List<ModelRule>,
+  new_rules: List<ModelRule>,
+  undeclared: Field,
+) with scenarios {
+  set_time_limit(120s)
+  before = World { rules: old_rules, wakes: [ModelWake { source: :usb }], undeclared }
+  expect_compared_as_model(before, new_rules)
 }

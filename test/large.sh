@@ -24,6 +24,28 @@ test "$(grep -c '^  denied ' out)" = 25000
 test "$(grep -c '^  trace line ' out)" = 25000
 grep -qx 'Rules that never decided a wake: 2' out
 
+# One rule is inserted at the top, which renumbers the others and takes over from the rule for 7.
+{ echo 'lid = "closed" and charge = 7 and power = "battery" -> usb'; cat rules; } > edited
+code=0
+"$PROGRAM" --against rules edited trace > out || code=$?
+test "$code" = 1
+test "$(grep -c '^  trace line ' out)" = 1000
+grep -v -e '^  trace line ' -e '^    before:' -e '^    after:' -e '^      by rule ' -e '^$' out > summary
+diff - summary <<'END'
+Compared: 100,000 wakes, blocked 25000 before and 25500 after
+  alarm: 75,000 wakes, blocked 0 before and 750 after
+  usb: 25,000 wakes, blocked 25000 before and 24750 after
+Newly blocked: 750
+Newly allowed: 250
+Rules removed: 0
+Rules added: 1
+  rule line 1: lid = "closed" and charge = 7 and power = "battery" -> usb
+    decided 1,000 wakes, of which 1000 changed verdict
+Kept rules that no longer decide a wake: 1
+  rule line 10: lid = "closed" and charge = 7 -> alarm
+    matched 1,000 wakes, but gave way to more specific rules
+END
+
 # Damage at the very end stops the whole report, even through a pipe.
 expect_refused() {
   code=0
