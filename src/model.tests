@@ -638,3 +638,41 @@ test "a comparison blames an undeclared field in RULES before one in OLD" (
   before = World { rules: old_rules, wakes: [ModelWake { source: :usb }], undeclared }
   expect_compared_as_model(before, new_rules)
 }
+
+// Generated conditions seldom match a generated wake, so the next test has just two fields. A rule
+// wants each to be true, false or anything.
+data SimpleRule { lid: Bool?, power: Bool?, allows_alarm: Bool, allows_usb: Bool, place: Place }
+data SimpleWake { source: Source, lid: Bool, power: Bool? }
+type Place = only_before | only_after | in_both | moved
+
+fn SimpleRule.in_full(self) -> ModelRule {
+  var condition = Condition.always
+  if @lid is some(value) { condition = :both(condition, :equals(:lid, value)) }
+  if @power is some(value) { condition = :both(condition, :equals(:power, value)) }
+  ModelRule { condition, allows_alarm: @allows_alarm, allows_usb: @allows_usb }
+}
+
+fn change_of(rules: [SimpleRule], simple_wakes: [SimpleWake]) -> Change {
+  var old_rules = List<ModelRule>(), new_rules = List<ModelRule>()
+  for rule in rules {
+    if rule.place is not :only_after { old_rules.push(rule.in_full()) }
+    match rule.place {
+      :only_before => {}
+      :only_after | :in_both => new_rules.push(rule.in_full())
+      :moved => new_rules.insert(0, ModelRule { ..rule.in_full(), is_respelled: true })
+    }
+  }
+
+  wakes =
+    simple_wakes.map(wake => ModelWake { source: wake.source, lid: wake.lid, power: wake.power })
+  Change { before: World { rules: old_rules, wakes }, after: World { rules: new_rules, wakes } }
+}
+
+test "the comparison of rules that often match and tie is the model's" (
+  rules: List<SimpleRule>,
+  wakes: List<SimpleWake>,
+) with scenarios {
+  set_time_limit(120s)
+  change = change_of(rules, wakes)
+  expect_compared_as_model(change.before, change.after.rules)
+}
