@@ -3,8 +3,8 @@ pub module
 
 import traces { Wake }
 import ./audits { Audit }
-import ./decisions { is_permitted }
-import ./policy { Rule }
+import ./decisions { decides, is_permitted }
+import ./policy { Rule, are_alike }
 
 pub type Comparison { pub readonly before: Audit, pub readonly after: Audit }
   claim identical(@before.wakes, @after.wakes)
@@ -103,9 +103,17 @@ fn Comparison.tallies_by_source(self) -> Map<Text, Tally> {
   by_source
 }
 
-pub fn Comparison.removed_rules(self) -> List<EditedRule> { @rules_only_in(@before, @after.rules) }
+pub fn Comparison.removed_rules(self) -> List<EditedRule> {
+  claim lists_edits(self, result, @before.rules, @after.rules, @before.rules.size)
 
-pub fn Comparison.added_rules(self) -> List<EditedRule> { @rules_only_in(@after, @before.rules) }
+  @rules_only_in(@before, @after.rules)
+}
+
+pub fn Comparison.added_rules(self) -> List<EditedRule> {
+  claim lists_edits(self, result, @after.rules, @before.rules, @after.rules.size)
+
+  @rules_only_in(@after, @before.rules)
+}
 
 // Returns the positions in the new file of the kept rules that decided a wake before, and decide
 // none after.
@@ -117,24 +125,49 @@ pub fn Comparison.newly_idle_rules(self) -> List<Size> {
 }
 
 fn Comparison.rules_only_in(self, audit: Audit, other_rules: [Rule]) -> List<EditedRule> {
-  unmatched = positions_where(audit.rules.size, at => {
-    not other_rules.any(other => audit.rules[at].is_same_as(other))
-  })
+  proved require identical(audit.wakes, @after.wakes)
+  claim lists_edits(self, result, audit.rules, other_rules, audit.rules.size)
 
-  unmatched.map(at => {
-    decided =
-      positions_where(audit.wakes.size, wake_at => audit.decisions[wake_at].deciders.has(at))
-    EditedRule {
-      at,
-      decided: decided.size,
-      changed: decided.count(wake_at => @has_changed(wake_at)),
-    }
-  })
+  var found = List<EditedRule>()
+  for at, rule in audit.rules {
+    invariant every entry in found { entry.at < at }
+    invariant lists_edits(self, found, audit.rules, other_rules, at)
+
+    if find_same(other_rules, rule) is none { found.push(@edited_rule(audit, at)) }
+  }
+
+  found
+}
+
+fn Comparison.edited_rule(self, audit: Audit, at: Size) -> EditedRule {
+  proved require identical(audit.wakes, @after.wakes) and at < audit.rules.size
+  claim result.at == at and has_counts(self, result, audit.rules, @after.wakes.size)
+
+  var rule = EditedRule { at, decided: 0, changed: 0 }
+  for wake_at, decision in audit.decisions {
+    invariant rule.at == at and has_counts(self, rule, audit.rules, wake_at)
+
+    spec wake = @after.wakes[wake_at]
+    prove decision.deciders.has(at) == decides(audit.rules[at], audit.rules, wake)
+    prove @has_changed(wake_at) == changes(self, wake)
+    if not decision.deciders.has(at) { continue }
+    rule.decided += 1
+    if @has_changed(wake_at) { rule.changed += 1 }
+  }
+
+  rule
 }
 
 // A wake that's denied for another reason has kept its verdict.
 fn Comparison.has_changed(self, wake_at: Size) -> Bool {
   @before.decisions[wake_at].verdict.is_allowed != @after.decisions[wake_at].verdict.is_allowed
+}
+
+fn find_same(rules: [Rule], rule: Rule) -> Size? {
+  claim (result is not none) == has_alike(rules, rule)
+  claim if result is some(at) { at < rules.size and are_alike(rule, rules[at]) }
+
+  rules.find_where(other => rule.is_same_as(other))
 }
 
 fn positions_where(size: Size, is_wanted: pure fn(Size) -> Bool) -> List<Size> {
@@ -163,8 +196,46 @@ spec fn is_tally_of(comparison: Comparison, tally: Tally, size: Int) -> Bool {
       == wakes.count(wake => wake.source == tally.source and not is_permitted(old_rules, wake))
     and tally.blocked_after
       == wakes.count(wake => wake.source == tally.source and not is_permitted(new_rules, wake))
-    and tally.changed == wakes.count(
-      wake => wake.source == tally.source
-        and is_permitted(old_rules, wake) != is_permitted(new_rules, wake)
-    )
+    and tally.changed
+      == wakes.count(wake => wake.source == tally.source and changes(comparison, wake))
+}
+
+spec fn changes(comparison: Comparison, wake: Wake) -> Bool {
+  is_permitted(comparison.before.rules, wake) != is_permitted(comparison.after.rules, wake)
+}
+
+spec fn has_alike(rules: [Rule], rule: Rule) -> Bool {
+  any other in rules { are_alike(rule, other) }
+}
+
+// Whether `listed` has those of the first `size` rules that `other_rules` lacks, each once, in
+// order and with its counts.
+spec fn lists_edits(
+  comparison: Comparison,
+  listed: [EditedRule],
+  rules: [Rule],
+  other_rules: [Rule],
+  size: Int,
+) -> Bool {
+  require 0 <= size <= rules.size
+
+  (every entry in listed {
+    has_counts(comparison, entry, rules, comparison.after.wakes.size)
+      and not has_alike(other_rules, rules[entry.at])
+  })
+    and (every later in 1..listed.size { listed[later - 1].at < listed[later].at })
+    and every at in 0..size {
+      has_alike(other_rules, rules[at]) or any entry in listed { entry.at == at }
+    }
+}
+
+// Whether the entry is for one of the `rules`, and has its counts for the first `size` wakes.
+spec fn has_counts(comparison: Comparison, entry: EditedRule, rules: [Rule], size: Int) -> Bool {
+  require 0 <= size <= comparison.after.wakes.size
+
+  wakes = comparison.after.wakes[..size]
+  entry.at < rules.size
+    and entry.decided == wakes.count(wake => decides(rules[entry.at], rules, wake))
+    and entry.changed
+      == wakes.count(wake => decides(rules[entry.at], rules, wake) and changes(comparison, wake))
 }

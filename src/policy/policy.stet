@@ -36,6 +36,8 @@ pub fn Rule.allows(self, source: Str) -> Bool {
 
 // Whether the two allow the same sources, and their conditions are written identically.
 pub fn Rule.is_same_as(self, other: Rule) -> Bool {
+  claim result == are_alike(self, other)
+
   @wording == other.wording and match (@sources, other.sources) {
     (:any_source, :any_source) => true
     (:only(names), :only(other_names)) => Set.of(names) == Set.of(other_names)
@@ -101,6 +103,7 @@ fn parse_rule(line: Line, declared: Set<Text>) -> Rule {
       and identical(result.condition, conditions.expand_mixed_lists(written))
       and (every field: Text { result.fields.has(field) == conditions.names(written, field) })
       and result.sources == parse_sources(after_arrow(line, at))
+      and result.wording == line.text[..at].trim()
   }
 
   at = find_arrow(line.text) else fail line.mistake(
@@ -179,6 +182,19 @@ fn parse_sources(line: Line) -> Sources {
 }
 
 // The rest of this file is for claims.
+
+// What it means for two rules to be the same.
+pub spec fn are_alike(first: Rule, second: Rule) -> Bool {
+  first.wording == second.wording
+    and (first.sources is :any_source) == (second.sources is :any_source)
+    and every source: Text {
+      is_named_in(first.sources, source) == is_named_in(second.sources, source)
+    }
+}
+
+spec fn is_named_in(sources: Sources, source: Text) -> Bool {
+  sources is :only(names) and names.has(source)
+}
 
 // Whether the only quotes are double ones, and none is escaped.
 spec fn has_simple_quotes(text: [u8]) -> Bool {
