@@ -3,8 +3,8 @@ pub module
 
 import traces { Wake }
 import ./audits { Audit }
-import ./decisions { decides, is_permitted }
-import ./policy { Rule, are_alike }
+import ./decisions { decides, is_permitted, keeps_deciders }
+import ./policy { Rule, are_alike, has_alike }
 
 pub type Comparison { pub readonly before: Audit, pub readonly after: Audit }
   claim identical(@before.wakes, @after.wakes)
@@ -183,6 +183,32 @@ fn positions_where(size: Size, is_wanted: pure fn(Size) -> Bool) -> List<Size> {
   found
 }
 
+// Every wake that's listed was decided by a removed rule before, or by an added rule after.
+pub proof fn an_edit_explains_each_change(comparison: Comparison, at: Size) {
+  claim if comparison.newly_blocked().has(at) or comparison.newly_allowed().has(at) {
+    was_decided_by(comparison.removed_rules(), comparison.before, at)
+      or was_decided_by(comparison.added_rules(), comparison.after, at)
+  }
+
+  spec before = comparison.before
+  spec after = comparison.after
+  if at < after.wakes.size {
+    spec wake = after.wakes[at]
+    prove if comparison.newly_blocked().has(at) or comparison.newly_allowed().has(at) {
+      changes(comparison, wake)
+    }
+
+    prove was_decided_by(comparison.removed_rules(), before, at)
+      or keeps_deciders(before.rules, after.rules, wake)
+    prove was_decided_by(comparison.added_rules(), after, at)
+      or keeps_deciders(after.rules, before.rules, wake)
+    if keeps_deciders(before.rules, after.rules, wake)
+        and keeps_deciders(after.rules, before.rules, wake) {
+      decisions.kept_deciders_keep_the_verdict(before.rules, after.rules, wake)
+    }
+  }
+}
+
 // The rest of this file is for claims. It shares none of the code above.
 
 // Whether the tally has its source's counts for the first `size` wakes.
@@ -202,10 +228,6 @@ spec fn is_tally_of(comparison: Comparison, tally: Tally, size: Int) -> Bool {
 
 spec fn changes(comparison: Comparison, wake: Wake) -> Bool {
   is_permitted(comparison.before.rules, wake) != is_permitted(comparison.after.rules, wake)
-}
-
-spec fn has_alike(rules: [Rule], rule: Rule) -> Bool {
-  any other in rules { are_alike(rule, other) }
 }
 
 // Whether `listed` has those of the first `size` rules that `other_rules` lacks, each once, in
@@ -238,4 +260,9 @@ spec fn has_counts(comparison: Comparison, entry: EditedRule, rules: [Rule], siz
     and entry.decided == wakes.count(wake => decides(rules[entry.at], rules, wake))
     and entry.changed
       == wakes.count(wake => decides(rules[entry.at], rules, wake) and changes(comparison, wake))
+}
+
+spec fn was_decided_by(listed: [EditedRule], audit: Audit, wake_at: Size) -> Bool {
+  wake_at < audit.decisions.size
+    and any entry in listed { audit.decisions[wake_at].deciders.has(entry.at) }
 }

@@ -1,6 +1,8 @@
 // Decides one wake. Rules are referred to by their positions in the list.
 pub module
 
+part edit_lemmas
+
 import traces { Wake }
 import ./conditions
 import ./policy { Rule }

@@ -23,6 +23,11 @@ pub type Rule {
   claim every field: Text { @fields.has(field) == conditions.names(@condition, field) }
   claim conditions.is_plain(@condition)
 
+  // So two rules that are worded alike match the same wakes, and are equally specific.
+  claim filters.parse(@wording) returns written
+    and identical(@condition, conditions.expand_mixed_lists(written))
+  claim conditions.named_fields(@condition) is some(named) and identical(@fields, named)
+
 const arrow = "->"
 
 pub fn Rule.specificity(self) -> Size { @fields.size }
@@ -89,7 +94,8 @@ fn parse_rule(line: Line, declared: Set<Text>) -> Rule {
   // fields.
   claim succeeds
     == (find_arrow(line.text) is some(at)
-      and filters.parse(line.text[..at]) returns written
+      and filters.parse(line.text[..at]) succeeds
+      and filters.parse(line.text[..at].trim()) returns written
       and conditions.is_plain(written)
       and (every field: Text {
         if conditions.names(written, field) { declared.has(field) }
@@ -99,17 +105,24 @@ fn parse_rule(line: Line, declared: Set<Text>) -> Rule {
   // The rule is made of those halves.
   claim if succeeds {
     find_arrow(line.text) is some(at)
-      and filters.parse(line.text[..at]) returns written
+      and result.wording == line.text[..at].trim()
+      and filters.parse(line.text[..at].trim()) returns written
       and identical(result.condition, conditions.expand_mixed_lists(written))
       and (every field: Text { result.fields.has(field) == conditions.names(written, field) })
       and result.sources == parse_sources(after_arrow(line, at))
-      and result.wording == line.text[..at].trim()
   }
 
   at = find_arrow(line.text) else fail line.mistake(
     "expected `condition {arrow} sources`, with the arrow outside any quotes"
   )
-  written = filters.parse(line.text[..at]) catch e {
+
+  // The condition comes from its wording alone. But it's checked with its spaces first, so that a
+  // mistake's position counts from the start of the line.
+  wording = line.text[..at].trim()
+  written = {
+    _ = filters.parse(line.text[..at])
+    filters.parse(wording)
+  } catch e {
     fail line.mistake("in the condition, {e.public_message()}")
   }
 
@@ -121,7 +134,6 @@ fn parse_rule(line: Line, declared: Set<Text>) -> Rule {
     if not declared.has(field) { fail line.mistake(undeclared_message(field, declared)) }
   }
 
-  wording = line.text[..at].trim()
   Rule { line: line.number, text: line.text.trim(), wording, condition, fields, sources }
 }
 
@@ -190,6 +202,10 @@ pub spec fn are_alike(first: Rule, second: Rule) -> Bool {
     and every source: Text {
       is_named_in(first.sources, source) == is_named_in(second.sources, source)
     }
+}
+
+pub spec fn has_alike(rules: [Rule], rule: Rule) -> Bool {
+  any other in rules { are_alike(rule, other) }
 }
 
 spec fn is_named_in(sources: Sources, source: Text) -> Bool {

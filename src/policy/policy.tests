@@ -59,6 +59,7 @@ test "a bad rule is refused with its line" {
     ("lid = 1: alarm", "expected `condition -> sources`, with the arrow outside any quotes"),
     ("lid = \"a -> any", "expected `condition -> sources`, with the arrow outside any quotes"),
     ("  lid == 1 -> any", "in the condition, expected one = and not two at byte 7"),
+    ("lid = 1\u{c} -> any", "in the condition, expected the end at byte 7"),
     ("-> any", "in the condition, the filter is blank. To let every row through, write true"),
     ("lid ->", "expected a wake source, `any` or `none`"),
     ("lid -> power button", "expected a comma after `power`. A name with spaces needs quotes"),
