@@ -118,10 +118,43 @@ pub fn Comparison.added_rules(self) -> List<EditedRule> {
 // Returns the positions in the new file of the kept rules that decided a wake before, and decide
 // none after.
 pub fn Comparison.newly_idle_rules(self) -> List<Size> {
-  deciding_before = positions_where(@before.rules.size, at => @before.has_decided(at))
-  @after.idle_rules().filter(at => {
-    deciding_before.any(old_at => @after.rules[at].is_same_as(@before.rules[old_at]))
-  })
+  claim every at in result { at < @after.rules.size }
+  claim every later in 1..result.size { result[later - 1] < result[later] }
+  claim every at, rule in @after.rules {
+    result.has(at) == (has_deciding_copy(@before, rule) and not decides_any(@after, at))
+  }
+
+  var found = List<Size>()
+  for at, rule in @after.rules {
+    invariant every listed in found { listed < at }
+    invariant every done in 0..at {
+      found.has(done)
+        == (has_deciding_copy(@before, @after.rules[done]) and not decides_any(@after, done))
+    }
+
+    if has_decided_as(@before, rule) and not @after.has_decided(at) { found.push(at) }
+  }
+
+  found
+}
+
+// Whether the audit has a rule that's the same, and that decided a wake.
+fn has_decided_as(audit: Audit, rule: Rule) -> Bool {
+  claim result == has_deciding_copy(audit, rule)
+
+  // Copies of a rule decide the same wakes, so the first one will do.
+  first = find_same(audit.rules, rule) else return false
+  prove every at in 0..audit.rules.size {
+    every wake_at in 0..audit.wakes.size {
+      if are_alike(rule, audit.rules[at]) {
+        audit.decisions[wake_at].deciders.has(at) == audit.decisions[wake_at].deciders.has(first)
+      }
+    }
+  } by {
+    decisions.alike_rules_act_alike(audit.rules[first], audit.rules[at], audit.wakes[wake_at])
+  }
+
+  audit.has_decided(first)
 }
 
 fn Comparison.rules_only_in(self, audit: Audit, other_rules: [Rule]) -> List<EditedRule> {
@@ -168,19 +201,6 @@ fn find_same(rules: [Rule], rule: Rule) -> Size? {
   claim if result is some(at) { at < rules.size and are_alike(rule, rules[at]) }
 
   rules.find_where(other => rule.is_same_as(other))
-}
-
-fn positions_where(size: Size, is_wanted: pure fn(Size) -> Bool) -> List<Size> {
-  claim every at in result { at < size }
-  claim every at in 0..size { result.has(at) == is_wanted(at) }
-  claim every later in 1..result.size { result[later - 1] < result[later] }
-
-  var found = List<Size>()
-  for at in 0..size {
-    if is_wanted(at) { found.push(at) }
-  }
-
-  found
 }
 
 // Every wake that's listed was decided by a removed rule before, or by an added rule after.
@@ -265,4 +285,12 @@ spec fn has_counts(comparison: Comparison, entry: EditedRule, rules: [Rule], siz
 spec fn was_decided_by(listed: [EditedRule], audit: Audit, wake_at: Size) -> Bool {
   wake_at < audit.decisions.size
     and any entry in listed { audit.decisions[wake_at].deciders.has(entry.at) }
+}
+
+spec fn decides_any(audit: Audit, rule_at: Size) -> Bool {
+  any decision in audit.decisions { decision.deciders.has(rule_at) }
+}
+
+spec fn has_deciding_copy(audit: Audit, rule: Rule) -> Bool {
+  any at, other in audit.rules { are_alike(rule, other) and decides_any(audit, at) }
 }
