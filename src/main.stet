@@ -79,6 +79,43 @@ fn run_audit(options: Options) -> u8 {
 }
 
 fn run_comparison(options: Options, old_path: Path) -> u8 {
+  // Each parser gets all that was read, and both rule files are checked against this trace's
+  // fields.
+  claim before traces.parse(file) {
+    last io.Reader.read_all returned contents and file == contents
+  }
+
+  claim before policy.parse(file, declared) {
+    (last io.Reader.read_all returned contents and file == contents)
+      and (last traces.parse returned recorded and identical(declared, recorded.fields))
+  }
+
+  // All of the wakes are replayed, under the first rule file that was read as the new one, and the
+  // second as the old.
+  claim before comparisons.compare(old_rules, new_rules, wakes) {
+    policy.parse.calls.size == 2
+      and (last policy.parse returned loaded and identical(old_rules, loaded[..]))
+      and (policy.parse.calls[0].result is some(first) and identical(new_rules, first[..]))
+      and (last traces.parse returned recorded and identical(wakes, recorded.wakes[..]))
+  }
+
+  // Nothing is printed until all three files have been accepted.
+  claim before io.with_stdout { comparisons.compare returned _ and policy.parse never failed }
+  claim never uses Stdout except [io.with_stdout]
+  claim before report.write_comparison(reported, _) {
+    last comparisons.compare returned comparison and identical(reported, comparison)
+  }
+
+  // The exit code is 0 only if the whole report was written and no verdict changed.
+  claim if succeeds {
+    report.write_comparison returned _ and io.with_stdout returned _
+  }
+
+  claim if succeeds {
+    last comparisons.compare returned comparison
+      and result == if comparison.keeps_every_verdict() { 0 } else { 1 }
+  }
+
   recorded = load(options.trace_file.path(), traces.parse)
   new_rules = load(options.rule_file.path(), file => policy.parse(file, recorded.fields))
   old_rules = load(old_path, file => policy.parse(file, recorded.fields))
@@ -87,11 +124,7 @@ fn run_comparison(options: Options, old_path: Path) -> u8 {
     fail incomplete_report(e)
   }
 
-  if comparison.newly_blocked().is_empty() and comparison.newly_allowed().is_empty() {
-    0
-  } else {
-    1
-  }
+  if comparison.keeps_every_verdict() { 0 } else { 1 }
 }
 
 fn run(options: Options) -> u8 {

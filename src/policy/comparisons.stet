@@ -51,6 +51,18 @@ pub fn Comparison.newly_allowed(self) -> List<Size> {
   @before.blocked().filter(at => @has_changed(at))
 }
 
+pub fn Comparison.keeps_every_verdict(self) -> Bool {
+  claim result == every at in 0..@after.wakes.size {
+    @before.decisions[at].verdict.is_allowed == @after.decisions[at].verdict.is_allowed
+  }
+
+  for at in 0..@after.wakes.size {
+    if @has_changed(at) { return false }
+  }
+
+  true
+}
+
 // Returns a tally for each source. Those with the most changed verdicts come first, and ties are in
 // the order that they first appear.
 pub fn Comparison.tallies(self) -> List<Tally> {
