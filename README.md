@@ -118,6 +118,10 @@ removes nothing.
 The exit code is 0 if no verdict changed, even with blocked wakes or changed rules, and 1 if any
 did. Codes 2 and 3 are as above.
 
+Both audits are held in memory. A million wakes against two files of 100 rules took 10 to 13 seconds
+and about 1 GB. Finding the same rules takes time in the square of their number, which was about 5
+seconds for two files of 20,000.
+
 ## What's proved
 Reading the files:
 - Each line that isn't blank or a comment becomes one rule, or after the trace's declaration one
@@ -149,10 +153,22 @@ Deciding, for any rules and wakes:
   matches, doesn't match or is undecided as its condition is true, false or has no answer.
 - A rule is flagged, once, exactly when it decided no wake.
 
+Comparing, for any two lists of rules and any wakes:
+- A wake is newly blocked or newly allowed, once and in order, exactly when the two audits give it
+  different verdicts, in that direction.
+- Each such wake was decided by a removed rule before, or by an added rule after.
+- Each source has one set of counts, which agree with the two audits. Those with more changed
+  verdicts come first.
+- A rule is removed or added exactly when the other file has none the same. Each copy is listed
+  once, in order, with the number of wakes that it decided, and how many of those changed verdict.
+- A rule is in the last list, once and in order, exactly when it decides no wake after, and an old
+  rule that's the same decided one before.
+
 The command:
 - The rules are checked against the trace's own fields, and all the rules and wakes are replayed.
-- No part of the report is printed unless both files were accepted.
-- After a whole report, the audit's exit code is 0 if every wake is allowed, and otherwise 1.
+- No part of the report is printed unless both files were accepted, or with `--against` all three.
+- After a whole report, the audit's exit code is 0 if every wake is allowed, and otherwise 1. A
+  comparison's is 0 if no verdict changed, and otherwise 1.
 
 The proofs are about calls that return, so they don't rule out a panic. They stop at Stet's
 `filters` library, which parses a condition and says whether it's true, and at the words within a
@@ -165,10 +181,15 @@ line.
 - Noticing that a comment runs into another line, as in a file whose lines end in CR.
 - What each comparison means, and that a condition with an `in` list of mixed types keeps its
   meaning when it's loaded.
-- The text of the report and of errors, and the exit code that the process ends with.
+- The order of sources that have equally many changed verdicts.
+- Reading the command line, and which of its files is taken as the old one.
+- The text of both reports and of errors, and the exit code that the process ends with. That
+  includes printing each list and count in its place, and the counts in "matched 0 wakes; undecided
+  for 1 wake".
 
 Beside the examples, the tests compare the whole report, or the refusal, with a plain model. Its
 generated files have numbers, texts, dates, times, nulls, lists, every comparison, values of
 different types, undeclared fields, comments and blank lines. The tests also try any text as a
 field, a value and a source, try every kind of space, line ending and control character, cut
 generated traces short, damage the input files, and run 100,000 wakes through the built program.
+Comparisons are checked against the model too, on generated edits of a rule file.
