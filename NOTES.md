@@ -67,4 +67,5 @@
   space there is part of a field's name, so it makes a different rule.
 - Sources with equally many changed verdicts are in the order that they first appear in the trace.
   Each list of wakes or rules is in its file's order, and has every copy of a listed rule.
-- In both reports, a number before "wakes" has commas, as in "1,500 wakes", and no other number does.
+- In both reports, a number before "wakes" has commas, as in "1,500 wakes", and no other number
+  does.
