@@ -589,6 +589,13 @@ fn expect_compared_as_model(before: World, new_rules: [ModelRule]) {
   })
 }
 
+// The model works each verdict out many times over, so it's only given short lists.
+type FewRules = List<ModelRule> where it.size <= 12
+type FewWakes = List<ModelWake> where it.size <= 20
+type FewSteps = List<Step> where it.size <= 8
+type SimpleRules = List<SimpleRule> where it.size <= 12
+type SimpleWakes = List<SimpleWake> where it.size <= 20
+
 // Two unrelated files would seldom share a rule, so the new one is made by editing the old.
 type Step =
   | insert(place: u8, ModelRule)
@@ -619,12 +626,12 @@ fn Step.apply(self, edit rules: List<ModelRule>) {
 }
 
 test "the comparison of an edited file with the original is the model's" (
-  rules: List<ModelRule>,
-  wakes: List<ModelWake>,
-  steps: List<Step>,
+  rules: FewRules,
+  wakes: FewWakes,
+  steps: FewSteps,
 ) with scenarios {
   set_time_limit(120s)
-  var edited = copy rules
+  var edited: List<ModelRule> = copy rules
   for step in steps { step.apply(edit edited) }
   expect_compared_as_model(World { rules, wakes }, edited)
 }
@@ -669,8 +676,8 @@ fn change_of(rules: [SimpleRule], simple_wakes: [SimpleWake]) -> Change {
 }
 
 test "the comparison of rules that often match and tie is the model's" (
-  rules: List<SimpleRule>,
-  wakes: List<SimpleWake>,
+  rules: SimpleRules,
+  wakes: SimpleWakes,
 ) with scenarios {
   set_time_limit(120s)
   change = change_of(rules, wakes)
