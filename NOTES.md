@@ -1,5 +1,11 @@
 # Notes
 
+## Open question
+Should `--against` ignore spacing and letter case even where they change what a condition means? It
+was asked to ignore both, with no exception. But going from `lid = "closed"` to `lid = "Closed"` can
+change a verdict, and no removed or added rule would then explain it, which breaks rule 11. So such
+a change still makes a different rule, even on a trace that has no wake to tell the two apart.
+
 ## Rules that must always hold
 1. Every wake gets exactly one verdict, and the blocked list has exactly the wakes that were denied.
 2. Only the most specific matching rules decide a wake, wherever they stand in the file. A rule's
@@ -22,6 +28,7 @@
 11. Every wake that `--against` lists was decided by a removed rule before, or by an added rule
     after.
 12. With `--against`, nothing is printed unless all three files were accepted.
+13. Tidying the layout of a rule file shows no rule as removed or added.
 
 ## Other rules
 - The trace's format and the rule file's `condition -> sources` are as README.md gives them.
@@ -63,8 +70,13 @@
 - Giving `--against` twice, or without a file, is refused. Like RULES, OLD can't be `-`.
 - In a comparison, a verdict is just allowed or denied. So a denial that becomes a conflict is no
   change.
-- The spaces that don't count at the ends of a condition are the space, the tab and CR. A no-break
-  space there is part of a field's name, so it makes a different rule.
+- When conditions are compared, spacing only counts in a quoted text, in a field's name, and where
+  it splits a name, as in `not docked` and `notdocked`.
+- Letter case only counts in a field's name and in a quoted text. Even there, the case of A to Z
+  doesn't count in a text of `contains`, `starts_with` or `like`, since those ignore it. Nor does it
+  in `1E3`, or in a time's `T` and `Z`.
+- A CR doesn't count at the ends of a condition, but within one it makes a different rule. So does a
+  no-break space, which is part of a field's name.
 - Sources with equally many changed verdicts are in the order that they first appear in the trace.
   Each list of wakes or rules is in its file's order, and has every copy of a listed rule.
 - In both reports, a number before "wakes" has commas, as in "1,500 wakes", and no other number
