@@ -1,9 +1,15 @@
 // Prepares a condition that `filters` has parsed for use in a rule.
 import filters { Filter, Operand, Record, Value }
 
+internal fn prepare(written: Filter) -> Filter {
+  claim if not has_mixed_list(written) { has_same_tests(result, written) }
+
+  lower_caseless_texts(expand_mixed_lists(written))
+}
+
 // Turns `charge in (0, "empty")` into `charge = 0 or charge = "empty"`. `filters` gives up on a
 // list at the first value that it can't compare, so the list's order would change a verdict.
-internal fn expand_mixed_lists(condition: Filter) -> Filter {
+fn expand_mixed_lists(condition: Filter) -> Filter {
   claim every field: Text { names(result, field) == names(condition, field) }
   claim is_plain(result) == is_plain(condition)
   claim if not has_mixed_list(condition) { identical(result, condition) }
@@ -20,6 +26,27 @@ internal fn expand_mixed_lists(condition: Filter) -> Filter {
 
 fn can_compare(left: Value, right: Value) -> Bool {
   Filter.compare(:value(left), :equal, :value(right)).matches(Record()) is not none
+}
+
+// Turns `power contains "BAT"` into `power contains "bat"`, and likewise for the other comparisons
+// that ignore case. Conditions that differ only in that way are then identical.
+fn lower_caseless_texts(condition: Filter) -> Filter {
+  claim every field: Text { names(result, field) == names(condition, field) }
+  claim is_plain(result) == is_plain(condition)
+  claim has_same_tests(result, condition)
+
+  match condition {
+    :all_of(parts) => :all_of(parts.map(lower_caseless_texts))
+    :any_of(parts) => :any_of(parts.map(lower_caseless_texts))
+    :none_of(parts) => :none_of(parts.map(lower_caseless_texts))
+    :compare(left, comparison, right) if comparison is :contains | :starts_with | :like =>
+      :compare(lower_text(left), comparison, lower_text(right))
+    else => condition
+  }
+}
+
+fn lower_text(operand: Operand) -> Operand {
+  if operand is :value(:text(text)) { :value(:text(text.lower_ascii())) } else { operand }
 }
 
 // Returns the fields in the order that they're first named. Returns none if the condition reaches
@@ -92,6 +119,20 @@ spec fn has_mixed_list(condition: Filter) -> Bool {
       }
     }
     else => false
+  }
+}
+
+// Whether the two are identical, except for comparisons that give the same answer in every state.
+spec fn has_same_tests(first: Filter, second: Filter) -> Bool {
+  match (first, second) {
+    (:all_of(parts), :all_of(others))
+      | (:any_of(parts), :any_of(others))
+      | (:none_of(parts), :none_of(others)) => parts.size == others.size
+        and every at, part in parts { has_same_tests(part, others[at]) }
+    (:compare(_, _, _), :compare(_, _, _)) => every state: Record {
+      first.matches(state) == second.matches(state)
+    }
+    else => identical(first, second)
   }
 }
 

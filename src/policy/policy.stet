@@ -25,7 +25,7 @@ pub type Rule {
 
   // So two rules that are worded alike match the same wakes, and are equally specific.
   claim filters.parse(@wording) returns written
-    and identical(@condition, conditions.expand_mixed_lists(written))
+    and identical(@condition, conditions.prepare(written))
   claim conditions.named_fields(@condition) is some(named) and identical(@fields, named)
 
 const arrow = "->"
@@ -107,7 +107,7 @@ fn parse_rule(line: Line, declared: Set<Text>) -> Rule {
     find_arrow(line.text) is some(at)
       and result.wording == line.text[..at].trim()
       and filters.parse(line.text[..at].trim()) returns written
-      and identical(result.condition, conditions.expand_mixed_lists(written))
+      and identical(result.condition, conditions.prepare(written))
       and (every field: Text { result.fields.has(field) == conditions.names(written, field) })
       and result.sources == parse_sources(after_arrow(line, at))
   }
@@ -126,7 +126,7 @@ fn parse_rule(line: Line, declared: Set<Text>) -> Rule {
     fail line.mistake("in the condition, {e.public_message()}")
   }
 
-  condition = conditions.expand_mixed_lists(written)
+  condition = conditions.prepare(written)
   fields = conditions.named_fields(condition)
     else fail line.mistake("a condition can only name plain state fields, with no `.` or `^`")
   sources = parse_sources(after_arrow(line, at))

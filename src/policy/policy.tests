@@ -37,6 +37,17 @@ test "an arrow inside quotes belongs to the condition" {
   expect rule_of("{condition} -> a->b").sources == :only(["a->b"])
 }
 
+test "the texts of a comparison that ignores case are kept in lower case, at any depth" {
+  comparison = each("contains", "starts_with", "like", "not like")
+  written = "not (lid or charge and power {comparison} 'BÄT' and 'AC' {comparison} power)"
+  expect rule_of("{written} -> any").condition == filters.parse(written.lower_ascii())
+}
+
+test "any other text keeps its case" {
+  written = each("lid = 'A'", "lid != 'A'", "lid < 'A'", "'A' >= lid", "lid in ('A', 'B')")
+  expect rule_of("{written} -> any").condition == filters.parse(written)
+}
+
 test "a rule keeps its line's number and text" {
   rules = parse("# policy\r\n\r\n  true -> any\r\nlid -> none".bytes, declared)
   expect rules.map(rule => (rule.line, rule.text)) == [(3, "true -> any"), (4, "lid -> none")]
