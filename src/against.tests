@@ -234,8 +234,7 @@ test "edits that went untried are shown, and so is a kept rule that gave way" wi
   expect_result(old_rules, new_rules, wakes, CommandResult { exit_code: 1, stdout })
 }
 
-test "a rule that's written differently is removed and added, though no verdict changes"
-    with scenarios {
+test "a rule with other sources is removed and added, though no verdict changes" with scenarios {
   old_rules = """
     lid = "closed" -> alarm
     lid = "open" -> any
@@ -257,17 +256,13 @@ test "a rule that's written differently is removed and added, though no verdict 
 
     Newly allowed: 0
 
-    Rules removed: 3
-      rule line 1: lid = "closed" -> alarm
-        decided 2 wakes, of which 0 changed verdict
+    Rules removed: 2
       rule line 2: lid = "open" -> any
         matched 0 wakes
       rule line 3: lid = "open" -> any # again
         matched 0 wakes
 
-    Rules added: 2
-      rule line 1: lid="closed" -> alarm
-        decided 2 wakes, of which 0 changed verdict
+    Rules added: 1
       rule line 2: lid = "open" -> "any"
         matched 0 wakes
 

@@ -49,6 +49,48 @@ fn lower_text(operand: Operand) -> Operand {
   if operand is :value(:text(text)) { :value(:text(text.lower_ascii())) } else { operand }
 }
 
+// Like `==`, which the prover can't follow on values that may hold a float.
+internal fn are_identical(first: Filter, second: Filter) -> Bool {
+  claim result == identical(first, second)
+
+  match (first, second) {
+    (:all_of(parts), :all_of(others))
+        | (:any_of(parts), :any_of(others))
+        | (:none_of(parts), :none_of(others)) => {
+      if parts.size != others.size { return false }
+      for at, part in parts {
+        if not are_identical(part, others[at]) { return false }
+      }
+
+      true
+    }
+    (:compare(left, comparison, right), :compare(other_left, other_comparison, other_right)) =>
+      comparison == other_comparison
+        and is_same_operand(left, other_left)
+        and is_same_operand(right, other_right)
+    (:one_of(operand, values), :one_of(other, others)) => {
+      if values.size != others.size { return false }
+      for at, value in values {
+        if not value.is_same_as(others[at]) { return false }
+      }
+
+      is_same_operand(operand, other)
+    }
+    (:is_null(operand), :is_null(other)) => is_same_operand(operand, other)
+    (:exists(relation, inner), :exists(other, other_inner)) =>
+      relation == other and are_identical(inner, other_inner)
+    else => false
+  }
+}
+
+fn is_same_operand(first: Operand, second: Operand) -> Bool {
+  match (first, second) {
+    (:field(name), :field(other)) => name == other
+    (:value(value), :value(other)) => value.is_same_as(other)
+    else => false
+  }
+}
+
 // Returns the fields in the order that they're first named. Returns none if the condition reaches
 // for a related row, which a wake's state never has.
 internal fn named_fields(condition: Filter) -> Set<Text>? {

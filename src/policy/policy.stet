@@ -9,12 +9,12 @@ import ./conditions
 
 pub type Sources = any_source | only(List<Text>)
 
-// `text` is the line as it was written, and `wording` is its condition, without the spaces at
-// either end. `fields` are those that the condition names.
+// `text` is the line as it was written, and `wording` is its condition in lower case, without its
+// spacing. `fields` are those that the condition names.
 pub type Rule {
   pub readonly line: Int,
   pub readonly text: Text,
-  pub readonly wording: Text,
+  pub readonly wording: List<u8>,
   pub readonly condition: Filter,
   pub readonly fields: Set<Text>,
   pub readonly sources: Sources,
@@ -23,9 +23,7 @@ pub type Rule {
   claim every field: Text { @fields.has(field) == conditions.names(@condition, field) }
   claim conditions.is_plain(@condition)
 
-  // So two rules that are worded alike match the same wakes, and are equally specific.
-  claim filters.parse(@wording) returns written
-    and identical(@condition, conditions.prepare(written))
+  // So two rules with one condition need the same fields, and are equally specific.
   claim conditions.named_fields(@condition) is some(named) and identical(@fields, named)
 
 const arrow = "->"
@@ -39,11 +37,14 @@ pub fn Rule.allows(self, source: Str) -> Bool {
   }
 }
 
-// Whether the two allow the same sources, and their conditions are written identically.
+// Whether the two allow the same sources, and their conditions differ only in spacing and letter
+// case that don't change their meaning. The wording alone would confuse "a b" with "AB", and the
+// condition alone 10.0 with 10.00.
 pub fn Rule.is_same_as(self, other: Rule) -> Bool {
   claim result == are_alike(self, other)
 
-  @wording == other.wording and match (@sources, other.sources) {
+  if @wording != other.wording { return false }
+  conditions.are_identical(@condition, other.condition) and match (@sources, other.sources) {
     (:any_source, :any_source) => true
     (:only(names), :only(other_names)) => Set.of(names) == Set.of(other_names)
     else => false
@@ -94,8 +95,7 @@ fn parse_rule(line: Line, declared: Set<Text>) -> Rule {
   // fields.
   claim succeeds
     == (find_arrow(line.text) is some(at)
-      and filters.parse(line.text[..at]) succeeds
-      and filters.parse(line.text[..at].trim()) returns written
+      and filters.parse(line.text[..at]) returns written
       and conditions.is_plain(written)
       and (every field: Text {
         if conditions.names(written, field) { declared.has(field) }
@@ -105,8 +105,8 @@ fn parse_rule(line: Line, declared: Set<Text>) -> Rule {
   // The rule is made of those halves.
   claim if succeeds {
     find_arrow(line.text) is some(at)
-      and result.wording == line.text[..at].trim()
-      and filters.parse(line.text[..at].trim()) returns written
+      and result.wording == wording_of(line.text[..at])
+      and filters.parse(line.text[..at]) returns written
       and identical(result.condition, conditions.prepare(written))
       and (every field: Text { result.fields.has(field) == conditions.names(written, field) })
       and result.sources == parse_sources(after_arrow(line, at))
@@ -116,13 +116,7 @@ fn parse_rule(line: Line, declared: Set<Text>) -> Rule {
     "expected `condition {arrow} sources`, with the arrow outside any quotes"
   )
 
-  // The condition comes from its wording alone. But it's checked with its spaces first, so that a
-  // mistake's position counts from the start of the line.
-  wording = line.text[..at].trim()
-  written = {
-    _ = filters.parse(line.text[..at])
-    filters.parse(wording)
-  } catch e {
+  written = filters.parse(line.text[..at]) catch e {
     fail line.mistake("in the condition, {e.public_message()}")
   }
 
@@ -134,7 +128,12 @@ fn parse_rule(line: Line, declared: Set<Text>) -> Rule {
     if not declared.has(field) { fail line.mistake(undeclared_message(field, declared)) }
   }
 
+  wording = wording_of(line.text[..at])
   Rule { line: line.number, text: line.text.trim(), wording, condition, fields, sources }
+}
+
+fn wording_of(condition: Str) -> List<u8> {
+  condition.trim().bytes.filter(byte => byte is not ' ' | '\t').map(byte => byte.lower_ascii())
 }
 
 fn after_arrow(line: Line, at: Size) -> Line { Line { ..line, text: line.text[at + arrow.size..] } }
@@ -198,6 +197,7 @@ fn parse_sources(line: Line) -> Sources {
 // What it means for two rules to be the same.
 pub spec fn are_alike(first: Rule, second: Rule) -> Bool {
   first.wording == second.wording
+    and identical(first.condition, second.condition)
     and (first.sources is :any_source) == (second.sources is :any_source)
     and every source: Text {
       is_named_in(first.sources, source) == is_named_in(second.sources, source)
