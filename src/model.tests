@@ -2,7 +2,7 @@
 // The world is small, so that rules often match and tie.
 import server/scenarios { CommandResult, run_command, write_file }
 import ./main
-import ./model_layouts { Fillers, Layout, line_number }
+import ./model_layouts { Fillers, Layout, Spacing, Style, line_number }
 import ./model_values { Comparison, Value, compared }
 
 // The first three are always true or false, and the last two can hold a value of any kind.
@@ -29,6 +29,7 @@ data ModelRule {
   allows_alarm: Bool,
   allows_usb: Bool,
   is_respelled: Bool = false,
+  style: Style = Style {},
   layout: Layout = Layout {},
 }
 
@@ -80,10 +81,11 @@ fn ModelWake.written(self) -> Text {
   line
 }
 
-fn Operand.written(self) -> Text {
+fn Operand.written(self, style: Style, ignores_case: Bool = false) -> Text {
   match self {
     :field(field) => field.name
-    :value(value) => value.in_rule()
+    :value(value) if value.kind is :text and not ignores_case => value.in_rule()
+    :value(value) => style.cased(value.in_rule())
   }
 }
 
@@ -98,19 +100,32 @@ fn Operand.value_in(self, wake: ModelWake) -> Value {
   }
 }
 
-fn Condition.written(self) -> Text {
+fn Condition.written(self, style: Style) -> Text {
+  (gap, space) = (style.spacing.gap, style.spacing.space)
   match self {
-    :always => "true"
-    :equals(field, value) => "{field.name} = {value}"
+    :always => style.cased("true")
+    :equals(field, value) => field.name + style.cased("{gap}={gap}{value}")
     :alone(field) => field.name
-    :is_null(field) => "{field.name} = null"
-    :compares(left, comparison, right) => "{left.written()} {comparison.symbol} {right.written()}"
-    :listed(field, values) => "{field.name} in ({values.map(value => value.in_rule()).join(", ")})"
-    :negated(inner) => "not ({inner.written()})"
-    :both(left, right) => "({left.written()}) and ({right.written()})"
-    :either(left, right) => "({left.written()}) or ({right.written()})"
+    :is_null(field) => field.name + style.cased("{gap}={gap}null")
+    :compares(left, comparison, right) => {
+      is_word = comparison is :contains | :starts_with | :like
+      sides = [left, right].map(side => side.written(style, ignores_case: is_word))
+      around = if is_word { space } else { gap }
+      sides.join(style.cased("{around}{comparison.symbol}{around}"))
+    }
+    :listed(field, values) => {
+      items = values.map(value => Operand.value(value).written(style)).join(",{gap}")
+      field.name + style.cased("{space}in{gap}") + style.bracketed(items)
+    }
+    :negated(inner) => style.cased("not{gap}") + inner.bracketed(style)
+    :both(left, right) =>
+      left.bracketed(style) + style.cased("{gap}and{gap}") + right.bracketed(style)
+    :either(left, right) =>
+      left.bracketed(style) + style.cased("{gap}or{gap}") + right.bracketed(style)
   }
 }
+
+fn Condition.bracketed(self, style: Style) -> Text { style.bracketed(@written(style)) }
 
 fn Condition.mentions(self) -> List<Field> {
   match self {
@@ -171,11 +186,12 @@ table respelled_sources(allows_alarm: Bool, allows_usb: Bool) -> Str {
 }
 
 fn ModelRule.written(self) -> Text {
+  condition = @condition.written(@style)
   if @is_respelled {
-    return "{@condition.written()}->{respelled_sources(@allows_alarm, @allows_usb)}"
+    return "{condition}->{respelled_sources(@allows_alarm, @allows_usb)}"
   }
 
-  "{@condition.written()} -> {written_sources(@allows_alarm, @allows_usb)}"
+  "{condition} -> {written_sources(@allows_alarm, @allows_usb)}"
 }
 
 fn ModelRule.specificity(self) -> Int { Field.all.count(field => @condition.mentions().has(field)) }
@@ -239,7 +255,7 @@ fn World.wake_line(self, at: Size) -> Int {
 }
 
 fn World.rule_label(self, at: Size) -> Text {
-  "rule line {@rule_line(at)}: {@rules[at].layout.shown(@rules[at].written())}"
+  "rule line {@rule_line(at)}: {@rules[at].layout.shown(@rules[at].written().replace("\t", " "))}"
 }
 
 fn World.explanation(self, wake: ModelWake) -> List<Text> {
@@ -487,7 +503,8 @@ test "every list of two values is the model's" with scenarios {
 data Change { before: World, after: World }
 
 fn ModelRule.is_same_as(self, other: ModelRule) -> Bool {
-  @condition.written() == other.condition.written()
+  style = Style { is_upper: true }
+  @condition.written(style) == other.condition.written(style)
     and @allows_alarm == other.allows_alarm
     and @allows_usb == other.allows_usb
 }
@@ -603,6 +620,7 @@ type Step =
   | exchange(first: u8, second: u8)
   | duplicate(from: u8, to: u8)
   | respell(place: u8, Layout)
+  | restyle(place: u8, Style)
   | toggle_usb(place: u8)
 
 fn Step.apply(self, edit rules: List<ModelRule>) {
@@ -618,6 +636,7 @@ fn Step.apply(self, edit rules: List<ModelRule>) {
       rule.is_respelled = not rule.is_respelled
       rule.layout = layout
     }
+    :restyle(place, style) => rules[Int(place) % size].style = style
     :toggle_usb(place) => {
       edit rule = rules[Int(place) % size]
       rule.allows_usb = not rule.allows_usb
@@ -634,6 +653,38 @@ test "the comparison of an edited file with the original is the model's" (
   var edited: List<ModelRule> = copy rules
   for step in steps { step.apply(edit edited) }
   expect_compared_as_model(World { rules, wakes }, edited)
+}
+
+test "tidying every rule shows none as removed or added" (
+  rules: FewRules,
+  style: Style,
+  layout: Layout,
+) with scenarios {
+  set_time_limit(120s)
+  before = World { rules, wakes: [] }
+  after = World { ..before, rules: rules.map(rule => ModelRule { ..rule, style, layout }) }
+  if before.refusal() is none {
+    expect Change { before, after }.expected_result().stdout
+      .contains("removed: 0\n\nRules added: 0")
+  }
+
+  expect_compared_as_model(before, after.rules)
+}
+
+// Generated rules seldom differ in just a text's spacing or case, so this tries all such pairs.
+test "a comparison of rules that differ in one text is the model's" with scenarios {
+  comparison = each(Comparison.all)
+  style = Style { spacing: each(Spacing.all), is_upper: each(false, true) }
+  texts: List<Value> = [:closed, :capitalized, :spaced]
+  rules = texts.map(text => allowing(:compares(:field(:charge), comparison, :value(text))))
+  wakes = texts.map(text => ModelWake { source: :usb, charge: text })
+  for old_rule in rules {
+    for new_rule in rules {
+      expect_compared_as_model(World { rules: [old_rule], wakes }, [
+        ModelRule { ..new_rule, style },
+      ])
+    }
+  }
 }
 
 test "a comparison blames an undeclared field in RULES before one in OLD" (
@@ -660,13 +711,14 @@ fn SimpleRule.in_full(self) -> ModelRule {
 }
 
 fn change_of(rules: [SimpleRule], simple_wakes: [SimpleWake]) -> Change {
+  style = Style { spacing: :tight, is_upper: true }
   var old_rules = List<ModelRule>(), new_rules = List<ModelRule>()
   for rule in rules {
     if rule.place is not :only_after { old_rules.push(rule.in_full()) }
     match rule.place {
       :only_before => {}
       :only_after | :in_both => new_rules.push(rule.in_full())
-      :moved => new_rules.insert(0, ModelRule { ..rule.in_full(), is_respelled: true })
+      :moved => new_rules.insert(0, ModelRule { ..rule.in_full(), is_respelled: true, style })
     }
   }
 

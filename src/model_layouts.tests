@@ -32,3 +32,21 @@ pub fn Layout.written(self, line: Str) -> Text {
 
 // Returns the number of the last of these lines.
 pub fn line_number(layouts: [Layout]) -> Int { layouts.sum(layout => layout.above.size + 1) }
+
+// `gap` goes where a condition may have spacing, and `space` where it needs some.
+pub table Spacing | gap: Str | space: Str {
+  usual           | " "      | " "
+  tight           | ""       | " "
+  wide            | " \t "   | "\t"
+}
+
+// How a condition is written. `is_upper` puts it in capitals wherever that keeps its meaning.
+pub data Style { spacing: Spacing = :usual, is_upper: Bool = false }
+
+pub fn Style.cased(self, text: Str) -> Text {
+  if @is_upper { text.upper_ascii() } else { text }
+}
+
+pub fn Style.bracketed(self, text: Str) -> Text {
+  if @spacing is :wide { "({@spacing.gap}{text}{@spacing.gap})" } else { "({text})" }
+}

@@ -17,6 +17,7 @@ pub table Value   | kind: Kind | rank: Int | spelling: Str {
   morning         | :moment    | 6         | "2027-01-06T06:00:00Z"
   closed          | :text      | 0         | "closed"
   capitalized     | :text      | 0         | "Closed"
+  spaced          | :text      | 0         | "clo sed"
   prefix          | :text      | 0         | "close"
   middle          | :text      | 0         | "lose"
   pattern         | :text      | 0         | "c_o%D"
@@ -43,7 +44,7 @@ pub fn Value.in_rule(self) -> Text {
 
 // A trace only quotes the texts that need it.
 pub fn Value.in_trace(self) -> Text {
-  if self is :digits | :punctuated | :empty { @in_rule() } else { @spelling }
+  if self is :spaced | :digits | :punctuated | :empty { @in_rule() } else { @spelling }
 }
 
 // Returns none if the two can't be compared in that way.
