@@ -2,7 +2,7 @@
 import filters { Filter, Operand, Record, Value }
 
 internal fn prepare(written: Filter) -> Filter {
-  claim if not has_mixed_list(written) { has_same_tests(result, written) }
+  claim if not has_mixed_list(written) { differs_only_in_case(result, written) }
 
   lower_caseless_texts(expand_mixed_lists(written))
 }
@@ -33,7 +33,7 @@ fn can_compare(left: Value, right: Value) -> Bool {
 fn lower_caseless_texts(condition: Filter) -> Filter {
   claim every field: Text { names(result, field) == names(condition, field) }
   claim is_plain(result) == is_plain(condition)
-  claim has_same_tests(result, condition)
+  claim differs_only_in_case(result, condition)
 
   match condition {
     :all_of(parts) => :all_of(parts.map(lower_caseless_texts))
@@ -164,18 +164,32 @@ spec fn has_mixed_list(condition: Filter) -> Bool {
   }
 }
 
-// Whether the two are identical, except for comparisons that give the same answer in every state.
-spec fn has_same_tests(first: Filter, second: Filter) -> Bool {
+// Whether the two are identical, except for the case of texts in comparisons that ignore it.
+spec fn differs_only_in_case(first: Filter, second: Filter) -> Bool {
   match (first, second) {
     (:all_of(parts), :all_of(others))
       | (:any_of(parts), :any_of(others))
       | (:none_of(parts), :none_of(others)) => parts.size == others.size
-        and every at, part in parts { has_same_tests(part, others[at]) }
-    (:compare(_, _, _), :compare(_, _, _)) => every state: Record {
-      first.matches(state) == second.matches(state)
-    }
+        and every at, part in parts { differs_only_in_case(part, others[at]) }
+    (:compare(left, comparison, right), :compare(other_left, other_comparison, other_right))
+      if comparison is :contains | :starts_with | :like => comparison == other_comparison
+        and is_recased(left, other_left)
+        and is_recased(right, other_right)
     else => identical(first, second)
   }
+}
+
+spec fn is_recased(first: Operand, second: Operand) -> Bool {
+  match (first, second) {
+    (:value(:text(text)), :value(:text(other))) => text.lower_ascii() == other.lower_ascii()
+    else => identical(first, second)
+  }
+}
+
+// Loading a comparison in lower case never changes its answer.
+pub proof fn recasing_keeps_the_answer(first: Filter, second: Filter, state: Record) {
+  require first is :compare(_, _, _), differs_only_in_case(first, second)
+  claim first.matches(state) == second.matches(state)
 }
 
 spec fn is_field(operand: Operand, field: Text) -> Bool {
