@@ -46,6 +46,11 @@ Kept rules that no longer decide a wake: 1
     matched 1,000 wakes, but gave way to more specific rules
 END
 
+# Tidying every rule changes nothing.
+sed 's/ = /=/g; s/ and /  AND /; s/^true/TRUE/' rules > tidied
+"$PROGRAM" --against rules tidied trace > out
+test "$(grep -c '^[A-Z].*: 0$' out)" = 5
+
 # Damage at the very end stops the whole report, even through a pipe.
 expect_refused() {
   code=0
