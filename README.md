@@ -108,12 +108,24 @@ wakes that it decided under its own file. If it decided none, so that the edit w
 the usual report's line, such as "matched 0 wakes". The last list has the kept rules that decided a
 wake before, and decide none after.
 
-Two rules are the same if they allow the same sources and their conditions are written identically,
-apart from spaces at either end. So a rule's place, its comment, and the order, quoting or repeating
-of its sources don't matter, but `lid="closed"` isn't the same as `lid = "closed"`. An old rule is
-removed if the new file has none the same. A new rule is added if the old file has none the same,
-and otherwise kept. So an edited rule is both removed and added, and dropping one of two copies
-removes nothing.
+Two rules are the same if they allow the same sources, and their conditions differ at most in
+spacing and letter case. Spacing means spaces and tabs, whether there are many, one or none. A
+rule's place, its comment, and the order, quoting or repeating of its sources don't matter either.
+So these are one rule:
+
+    lid in ("open", "ajar") and not docked -> usb, alarm
+    lid IN("open","ajar")   AND NOT docked -> alarm, usb
+
+But spacing and case do count where they change what a condition means, which is in a field's name
+and in a quoted text. So `lid = "closed"` isn't the same as `lid = "Closed"`, `lid = "closed "` or
+`Lid = "closed"`, and `not docked` isn't `notdocked`. Since `contains`, `starts_with` and `like`
+ignore the case of A to Z, `power contains "bat"` is the same as `power contains "BAT"`. Any other
+difference makes a different rule, such as the order of the terms, extra parentheses, another kind
+of quote mark, or `10.0` for `10`.
+
+An old rule is removed if the new file has none the same. A new rule is added if the old file has
+none the same, and otherwise kept. So an edited rule is both removed and added, a tidied one is
+kept, and dropping one of two copies removes nothing.
 
 The exit code is 0 if no verdict changed, even with blocked wakes or changed rules, and 1 if any
 did. Codes 2 and 3 are as above.
@@ -134,7 +146,9 @@ Reading the files:
 - A trace is only accepted if it has an LF, and nothing but spaces after the last one.
 - If an acceptable trace is cut at any byte, what's left is refused, or has the same fields and the
   first of the same wakes. So each of those wakes gets the same verdict.
-- A rule's condition is kept just as it was parsed, unless it has an `in` list of mixed types.
+- Unless it has an `in` list of mixed types, a rule's condition is kept just as it was parsed, but
+  for the case of the texts in a `contains`, `starts_with` or `like`. Each such comparison still
+  gives the same answer.
 - A rule's fields are exactly those that its parsed condition names.
 - A rule is loaded exactly when it has an arrow, its condition and its sources can be read, and the
   condition names only declared fields, with no `.` or `^`. In a line with no `'`, backtick or
@@ -159,6 +173,8 @@ Comparing, for any two lists of rules and any wakes:
 - Each such wake was decided by a removed rule before, or by an added rule after.
 - Each source has one set of counts, which agree with the two audits. Those with more changed
   verdicts come first.
+- Two rules that count as the same match the same wakes, are equally specific, and allow the same
+  sources.
 - A rule is removed or added exactly when the other file has none the same. Each copy is listed
   once, in order, with the number of wakes that it decided, and how many of those changed verdict.
 - A rule is in the last list, once and in order, exactly when it decides no wake after, and an old
@@ -180,7 +196,9 @@ line.
   quotes.
 - Noticing that a comment runs into another line, as in a file whose lines end in CR.
 - What each comparison means, and that a condition with an `in` list of mixed types keeps its
-  meaning when it's loaded.
+  meaning when it's loaded. So does a whole condition whose texts were put in lower case.
+- Which differences of spacing and letter case leave a rule the same, and so that tidying a file
+  shows no rule as removed or added.
 - The order of sources that have equally many changed verdicts.
 - Reading the command line, and which of its files is taken as the old one.
 - The text of both reports and of errors, and the exit code that the process ends with. That
@@ -192,4 +210,4 @@ generated files have numbers, texts, dates, times, nulls, lists, every compariso
 different types, undeclared fields, comments and blank lines. The tests also try any text as a
 field, a value and a source, try every kind of space, line ending and control character, cut
 generated traces short, damage the input files, and run 100,000 wakes through the built program.
-Comparisons are checked against the model too, on generated edits of a rule file.
+Comparisons are checked against the model too, on generated edits and tidyings of a rule file.
