@@ -135,75 +135,75 @@ and about 1 GB. Finding the same rules takes time in the square of their number,
 seconds for two files of 20,000.
 
 ## What's proved
+The proofs cover what the program works out: which files it accepts, and the verdicts, lists and
+counts. They don't rule out a crash. Three jobs that they all rest on are only tested: reading the
+words of a line, saying whether a condition is true, and printing the answers. The next section has
+the details.
+
 Reading the files:
-- Each line that isn't blank or a comment becomes one rule, or after the trace's declaration one
-  wake, in order and under its own line number. Nothing else does.
-- A file's contents are only refused for a line that can't be read, or for a trace with no
-  declaration, and the first such line is the one that's blamed. But these come before any other,
-  the earliest first: a line that isn't UTF-8 or holds a refused control character, a trace's last
-  line that lacks its ending, and a comment line that runs into another line.
-- A file is only accepted if all of it is UTF-8, with none of the refused control characters.
-- A trace is only accepted if it has an LF, and nothing but spaces after the last one.
-- If an acceptable trace is cut at any byte, what's left is refused, or has the same fields and the
-  first of the same wakes. So each of those wakes gets the same verdict.
-- Unless it has an `in` list of mixed types, a rule's condition is kept just as it was parsed, but
-  for the case of the texts in a `contains`, `starts_with` or `like`. Each such comparison still
-  gives the same answer.
-- A rule's fields are exactly those that its parsed condition names.
-- A rule is loaded exactly when it has an arrow, its condition and its sources can be read, and the
-  condition names only declared fields, with no `.` or `^`. In a line with no `'`, backtick or
-  backslash, the arrow is the first one outside quotes.
-- A trace is only accepted if all its lines can be read, and each wake comes from its own line.
+- No rule or wake is skipped or made up. Each line that isn't blank, a comment or the trace's
+  declaration becomes one, in order and under its own line number, or else the file is refused.
+- A damaged file is refused. Damage is a line that isn't UTF-8, a refused control character, or a
+  trace's last line without its ending.
+- If a good trace is cut at any byte, what's left is refused, or each wake that's left keeps its
+  verdict. The wakes after the cut may be lost with no warning. This doesn't cover a trace that was
+  written to again after the cut, where a broken line can pass as whole.
+- A rule is accepted exactly when it has an arrow, its condition and its sources can be read, and it
+  names only declared fields, with no `.` or `^`.
+- A rule's fields, which give its specificity, are exactly those that its condition names.
+- Loading a rule leaves its condition as it was read, with two exceptions. An `in` list of mixed
+  types is rewritten. The texts of `contains`, `starts_with` and `like` are put in lower case, which
+  leaves each such comparison's answer the same.
 - A wake's state has only declared fields, and no nulls.
+- A file's contents are only refused for a line that can't be read, or for a trace with no
+  declaration. The line that's blamed is the first that's damaged or is a comment line that runs
+  into another. If there's none, it's the first with any other mistake.
 
 Deciding, for any rules and wakes:
 - Every wake gets exactly one verdict, and the blocked list has each denied wake once, and no other.
 - The rules that decide a wake are exactly the most specific ones that match it.
 - A wake is allowed exactly when some rule decides it and all that do allow its source. A matching
   rule that leaves the source out only ever gives way to a more specific one.
-- A denial is a conflict exactly when one deciding rule allows the source and another doesn't, and
-  is put down to no match exactly when no rule matches.
+- A denial is a conflict exactly when one deciding rule allows the source and another doesn't. It's
+  put down to "no rule matches" exactly when none does.
 - A rule is undecided for a wake that lacks one of its fields, and never matches it. Otherwise it
-  matches, doesn't match or is undecided as its condition is true, false or has no answer.
+  matches if its condition is true, doesn't if it's false, and is undecided if it has no answer.
 - A rule is flagged, once, exactly when it decided no wake.
 
 Comparing, for any two lists of rules and any wakes:
-- A wake is newly blocked or newly allowed, once and in order, exactly when the two audits give it
-  different verdicts, in that direction.
+- A wake is listed as newly blocked exactly when it was allowed before and is denied after, and as
+  newly allowed for the reverse. Each is listed once, in order.
 - Each such wake was decided by a removed rule before, or by an added rule after.
 - Each source has one set of counts, which agree with the two audits. Those with more changed
   verdicts come first.
 - Two rules that count as the same match the same wakes, are equally specific, and allow the same
   sources.
-- A rule is removed or added exactly when the other file has none the same. Each copy is listed
-  once, in order, with the number of wakes that it decided, and how many of those changed verdict.
-- A rule is in the last list, once and in order, exactly when it decides no wake after, and an old
-  rule that's the same decided one before.
+- A rule is removed or added exactly when the other file has none that counts as the same. Each copy
+  is listed once, in order, with the number of wakes that it decided, and how many of those changed
+  verdict.
+- A kept rule is listed as no longer deciding a wake exactly when it decided one before and decides
+  none after. Each is listed once, in order.
 
 The command:
 - The rules are checked against the trace's own fields, and all the rules and wakes are replayed.
 - No part of the report is printed unless both files were accepted, or with `--against` all three.
-- After a whole report, the audit's exit code is 0 if every wake is allowed, and otherwise 1. A
-  comparison's is 0 if no verdict changed, and otherwise 1.
-
-The proofs are about calls that return, so they don't rule out a panic. They stop at Stet's
-`filters` library, which parses a condition and says whether it's true, and at the words within a
-line.
+- If the report was written without an error, an audit's result is 0 if every wake is allowed, and
+  otherwise 1. A comparison's is 0 if no verdict changed, and otherwise 1. Passing that on as the
+  exit code is only tested.
 
 ## What's only tested
 - Reading the words of a line: the declared fields, a wake's source and values, and a rule's
-  sources. That includes accepting every line that's well formed, and finding the arrow among other
-  quotes.
+  condition and sources. That includes accepting every line that's well formed, and finding the
+  right arrow in a line that has a `'`, a backtick or a backslash.
 - Noticing that a comment runs into another line, as in a file whose lines end in CR.
-- What each comparison means, and that a condition with an `in` list of mixed types keeps its
-  meaning when it's loaded. So does a whole condition whose texts were put in lower case.
-- Which differences of spacing and letter case leave a rule the same, and so that tidying a file
-  shows no rule as removed or added.
+- Whether a condition is true of a wake, which Stet's `filters` library works out. That includes
+  that a whole condition keeps its meaning through the two changes that loading makes.
+- Which ways of writing a condition count as the same. So it's only tested that tidying a file shows
+  no rule as removed or added, and that extra parentheses or another kind of quote mark do.
 - The order of sources that have equally many changed verdicts.
 - Reading the command line, and which of its files is taken as the old one.
-- The text of both reports and of errors, and the exit code that the process ends with. That
-  includes printing each list and count in its place, and the counts in "matched 0 wakes; undecided
-  for 1 wake".
+- The text of both reports and of errors, and the exit codes. That includes printing each verdict,
+  list and count in its place, and the counts in "matched 0 wakes; undecided for 1 wake".
 
 Beside the examples, the tests compare the whole report, or the refusal, with a plain model. Its
 generated files have numbers, texts, dates, times, nulls, lists, every comparison, values of
