@@ -601,6 +601,16 @@ test "OLD is checked just as RULES is" with scenarios {
   expect_result("true -> any\n", bad_rules, one_wake, refused("new.rules: line 2: {message}"))
 }
 
+test "a text that's ordered in OLD is refused too" with scenarios {
+  old_rules = "clock < \"06:00\" -> alarm\n\nlid = \"closed\" and not ('7:00' <= clock) -> alarm\n"
+  wakes = "fields lid, clock\n03:12 usb lid=closed clock=03:12\n"
+  expected = refused(
+    "old.rules: line 3: amounts have to be recorded as numbers. The text `7:00` can't be ordered, "
+      + "since it isn't a clock time such as 22:00"
+  )
+  expect_result(old_rules, "clock < \"07:00\" -> alarm\n", wakes, expected)
+}
+
 test "the trace is read first, then RULES, and then OLD" with scenarios {
   (old_rules, new_rules) = ("docked -> any\n", "true -> any\n\nlid = \"closed\"\n")
   no_arrow =

@@ -200,3 +200,51 @@ test "the trace's earliest damaged line is blamed before any other mistake" with
     expect run_command("rules trace") == refused("trace: line 3: {control("U+001B")}")
   })
 }
+
+test "an amount in quotes is refused, and gives no verdict" with scenarios {
+  rules = "true -> none\ncharge > \"20%\" -> any\ndocked -> any\n"
+  with_files(rules, "fields charge\n01:17 usb charge=7%\n03:12 usb charge=100%\n", () => {
+    expect run_command("rules trace") == refused(
+      "rules: line 2: amounts have to be recorded as numbers. The text `20%` can't be ordered, "
+        + "since it isn't a clock time such as 22:00"
+    )
+  })
+}
+
+test "clock times, and two fields that hold texts, are ordered by their bytes" with scenarios {
+  rules = """
+    true -> any
+    clock >= "22:00" or "06:00:30" > clock -> alarm
+    clock < quiet_until -> none
+
+    """
+  wakes = """
+    fields clock, quiet_until
+    a usb clock=23:41 quiet_until=05:00
+    b alarm clock=06:00:29 quiet_until=05:00
+    c usb clock=06:00:30 quiet_until=05:00
+    d alarm clock=03:12 quiet_until=05:00
+
+    """
+  stdout = """
+    Verdicts: 4 wakes
+      denied   trace line 2: a usb clock=23:41 quiet_until=05:00
+               by rule line 2: clock >= "22:00" or "06:00:30" > clock -> alarm
+      allowed  trace line 3: b alarm clock=06:00:29 quiet_until=05:00
+               by rule line 2: clock >= "22:00" or "06:00:30" > clock -> alarm
+      allowed  trace line 4: c usb clock=06:00:30 quiet_until=05:00
+               by rule line 1: true -> any
+      denied   trace line 5: d alarm clock=03:12 quiet_until=05:00
+               by rule line 3: clock < quiet_until -> none
+
+    Wakes that the policy would have blocked: 2
+      trace line 2: a usb clock=23:41 quiet_until=05:00
+      trace line 5: d alarm clock=03:12 quiet_until=05:00
+
+    Rules that never decided a wake: 0
+
+    """
+  with_files(rules, wakes, () => {
+    expect run_command("rules trace") == CommandResult { exit_code: 1, stdout }
+  })
+}
