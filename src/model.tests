@@ -146,6 +146,26 @@ fn Condition.depth(self) -> Int {
   }
 }
 
+// Returns why the first value that a rule can't have is refused.
+fn Condition.flaw(self) -> Text? {
+  match self {
+    :always | :equals(_, _) | :alone(_) | :is_null(_) | :listed(_, _) => none
+    :compares(left, comparison, right) => left.flaw(comparison) else right.flaw(comparison)
+    :negated(inner) => inner.flaw()
+    :both(left, right) | :either(left, right) => left.flaw() else right.flaw()
+  }
+}
+
+fn Operand.flaw(self, comparison: Comparison) -> Text? {
+  :value(value) = self else return none
+  if comparison is :less | :at_most | :greater | :at_least and not value.can_be_ordered() {
+    return "amounts have to be recorded as numbers. The text `{value.spelling}` can't be ordered, "
+      + "since it isn't a clock time such as 22:00"
+  }
+
+  none
+}
+
 // Returns none if the answer depends on values that can't be compared.
 fn Condition.holds(self, wake: ModelWake) -> Bool? {
   match self {
@@ -303,6 +323,8 @@ fn World.rule_refusal(self) -> Text? {
       return "{place}: `{field.name}` isn't one of the trace's fields ({@declared()}). "
         + "If it's a value, put it in quotes"
     }
+
+    if rule.condition.flaw() is some(message) { return "{place}: {message}" }
   }
 
   none
@@ -354,7 +376,15 @@ fn World.expected_result(self) -> CommandResult {
   }
 }
 
+fn flawless(rules: [ModelRule]) -> List<ModelRule> {
+  rules.filter(rule => rule.condition.flaw() is none)
+}
+
+// Most long lists of generated rules have one that's refused, so the rest are tried by themselves.
 fn expect_as_model(world: World) {
+  rules = flawless(world.rules)
+  if rules.size < world.rules.size { expect_as_model(World { ..world, rules }) }
+
   (rule_file, trace_file) = (world.rule_file(), world.trace_file())
   files = [("rules", rule_file.bytes), ("trace", trace_file.bytes)]
   scenarios.run(main.main, autostart: false, files: files, () => {
@@ -417,7 +447,7 @@ test "a trace that's cut is refused, or gives the report on the wakes that were 
   lost: u16,
 ) with scenarios {
   set_time_limit(120s)
-  world = World { rules, wakes, header, footer }
+  world = World { rules: flawless(rules), wakes, header, footer }
   (rule_file, trace_file) = (world.rule_file(), world.trace_file())
 
   // Few cuts would fall at a line's end by chance, so the one before this cut is tried too.
@@ -486,11 +516,28 @@ fn wake_for_each_value() -> List<ModelWake> {
   Value.all.map(value => ModelWake { source: :usb, charge: value })
 }
 
-// Generated values are seldom of one kind, so the next two tests try all of the pairs.
+// Generated values are seldom of one kind, so the next tests try all of the pairs.
 test "every comparison of two values is the model's" with scenarios {
   comparison = each(Comparison.all)
   rules = Value.all.map(value => allowing(:compares(:field(:charge), comparison, :value(value))))
   expect_as_model(World { rules, wakes: wake_for_each_value() })
+}
+
+test "every comparison of two fields is the model's" with scenarios {
+  mode = each(Value.all)
+  rules = Comparison.all.map(
+    comparison => allowing(:compares(:field(:charge), comparison, :field(:mode)))
+  )
+  wakes = wake_for_each_value().map(wake => ModelWake { ..wake, mode })
+  expect_as_model(World { rules, wakes })
+}
+
+test "a value on either side of any comparison is refused just as in the model" with scenarios {
+  (value, field) = (Operand.value(each(Value.all)), Operand.field(:charge))
+  (left, right) = each((value, field), (field, value))
+  for comparison in Comparison.all {
+    expect_as_model(World { rules: [allowing(:compares(left, comparison, right))], wakes: [] })
+  }
 }
 
 test "every list of two values is the model's" with scenarios {
@@ -597,6 +644,10 @@ fn Change.expected_result(self) -> CommandResult {
 }
 
 fn expect_compared_as_model(before: World, new_rules: [ModelRule]) {
+  if (before.rules + new_rules).any(rule => rule.condition.flaw() is not none) {
+    expect_compared_as_model(World { ..before, rules: flawless(before.rules) }, flawless(new_rules))
+  }
+
   after = World { ..before, rules: new_rules }
   (old_file, new_file, trace_file) = (before.rule_file(), after.rule_file(), after.trace_file())
   files = [("old.rules", old_file.bytes), ("rules", new_file.bytes), ("trace", trace_file.bytes)]
@@ -661,8 +712,8 @@ test "tidying every rule shows none as removed or added" (
   layout: Layout,
 ) with scenarios {
   set_time_limit(120s)
-  before = World { rules, wakes: [] }
-  after = World { ..before, rules: rules.map(rule => ModelRule { ..rule, style, layout }) }
+  before = World { rules: flawless(rules), wakes: [] }
+  after = World { ..before, rules: before.rules.map(rule => ModelRule { ..rule, style, layout }) }
   if before.refusal() is none {
     expect Change { before, after }.expected_result().stdout
       .contains("removed: 0\n\nRules added: 0")

@@ -22,6 +22,10 @@ pub table Value   | kind: Kind | rank: Int | spelling: Str {
   middle          | :text      | 0         | "lose"
   pattern         | :text      | 0         | "c_o%D"
   digits          | :text      | 0         | "10"
+  amount          | :text      | 0         | "20%"
+  late            | :text      | 0         | "22:00"
+  early           | :text      | 0         | "06:00:30"
+  unpadded        | :text      | 0         | "7:00"
   punctuated      | :text      | 0         | "it's -> a=b, # c"
   empty           | :text      | 0         | ""
 }
@@ -46,6 +50,9 @@ pub fn Value.in_rule(self) -> Text {
 pub fn Value.in_trace(self) -> Text {
   if self is :spaced | :digits | :punctuated | :empty { @in_rule() } else { @spelling }
 }
+
+// Whether a rule may have the value beside `<`, `<=`, `>` or `>=`.
+pub fn Value.can_be_ordered(self) -> Bool { @kind is not :text or self is :late | :early }
 
 // Returns none if the two can't be compared in that way.
 pub fn compared(left: Value, comparison: Comparison, right: Value) -> Bool? {

@@ -129,7 +129,19 @@ fn fields_of(operand: Operand) -> Set<Text>? {
   fields
 }
 
-// The rest of this file is for claims. It shares none of the code above.
+// Whether it's two or three pairs of digits joined by colons, so that its bytes give its order.
+fn is_clock_time(text: Str) -> Bool {
+  if text.size is not 5 | 8 { return false }
+  for at, byte in text.bytes {
+    fits = if at % 3 == 2 { byte == ':' } else { byte.is_digit() }
+    if not fits { return false }
+  }
+
+  true
+}
+
+// The rest of this file is for claims. It shares none of the code above, except for the test of a
+// single value.
 
 // Whether the condition names the field anywhere, even in a part that never affects its answer.
 internal spec fn names(condition: Filter, field: Text) -> Bool {
@@ -149,6 +161,21 @@ internal spec fn is_plain(condition: Filter) -> Bool {
     :one_of(operand, _) | :is_null(operand) => not steps_out(operand)
     :exists(_, _) => false
   }
+}
+
+// Whether each text that the condition orders is a clock time.
+internal spec fn is_flawless(condition: Filter) -> Bool {
+  match condition {
+    :all_of(parts) | :any_of(parts) | :none_of(parts) => every part in parts { is_flawless(part) }
+    :compare(left, :less | :at_most | :greater | :at_least, right) =>
+      has_order(left) and has_order(right)
+    :exists(_, inner) => is_flawless(inner)
+    else => true
+  }
+}
+
+spec fn has_order(operand: Operand) -> Bool {
+  if operand is :value(:text(text)) { is_clock_time(text) } else { true }
 }
 
 // Whether some `in` list has two values that `filters` can't compare.

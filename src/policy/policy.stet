@@ -92,11 +92,12 @@ fn parse_rule(line: Line, declared: Set<Text>) -> Rule {
   }
 
   // A line is accepted exactly when both of its halves can be read, and it names only declared
-  // fields.
+  // fields, and has only values that it can compare rightly.
   claim succeeds
     == (find_arrow(line.text) is some(at)
       and filters.parse(line.text[..at]) returns written
       and conditions.is_plain(written)
+      and conditions.is_flawless(written)
       and (every field: Text {
         if conditions.names(written, field) { declared.has(field) }
       })

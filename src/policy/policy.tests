@@ -65,6 +65,23 @@ test "a condition about a related row is refused" {
     == "1: a condition can only name plain state fields, with no `.` or `^`"
 }
 
+// Returns every text of `size` characters from the alphabet.
+fn all_texts(alphabet: Str, size: Size) -> List<Text> {
+  if size == 0 { return [""] }
+  all_texts(alphabet, size - 1).flat_map(text => alphabet.chars.map(next => "{text}{next}"))
+}
+
+test "the only texts that can be ordered are two or three pairs of digits joined by colons" {
+  for text in all_texts("7:%", each(0..=8)) + ["77:77:77:77", "77:77:77.7", "7٧:7", " 77:77"] {
+    expect (refusal("lid < '{text}' -> any") == "accepted") == (text is "77:77" | "77:77:77")
+  }
+}
+
+test "a line's other mistakes are blamed before a text that it orders" {
+  rule = each("lid < 'a' and dock -> any", "lid.x < 'a' -> any", "lid < 'a' ->")
+  expect refusal(rule) == refusal(rule.replace("<", "="))
+}
+
 test "a bad rule is refused with its line" {
   (rule, message) = each(
     ("lid = 1: alarm", "expected `condition -> sources`, with the arrow outside any quotes"),
