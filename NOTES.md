@@ -29,6 +29,7 @@ a change still makes a different rule, even on a trace that has no wake to tell 
     after.
 12. With `--against`, nothing is printed unless all three files were accepted.
 13. Tidying the layout of a rule file shows no rule as removed or added.
+14. No rule is loaded that orders a quoted text, unless that's a clock time.
 
 ## Other rules
 - The trace's format and the rule file's `condition -> sources` are as README.md gives them.
@@ -56,6 +57,8 @@ a change still makes a different rule, even on a trace that has no wake to tell 
 - A trace is refused if it has a second `fields` line or declares a field twice, or if a wake
   repeats a field or has an undeclared one.
 - A condition is refused if it uses `.` or `^` to reach a related row.
+- A clock time's digits are 0 to 9, and needn't name a real time, so `"24:00"` is one.
+- A text that can't be ordered is only blamed if its line has no other mistake.
 - The first mistake stops the run, with its file and line, and no report. The trace is read first,
   then RULES, and then OLD, which is checked just as RULES is.
 - An empty trace has no LF, so it's refused as cut short. So is one that ends inside a character.

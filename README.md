@@ -44,6 +44,11 @@ Each line is `condition -> sources`, as in [examples/laptop.rules](examples/lapt
   `starts_with` or `like`, and joins those by `and`, `or`, `not` and parentheses. Texts go in
   quotes. `docked` by itself means `docked = true`, and `true` matches every wake. A field whose
   name isn't a plain word, such as `lid-state`, goes in backticks here, but not in the trace.
+- Amounts have to be recorded as numbers. A rule is refused if it has a quoted text on either side
+  of `<`, `<=`, `>` or `>=`, as in `charge > "20%"`. The exception is a clock time, which is two or
+  three pairs of digits joined by colons, as in `clock >= "22:00"`. Clock times, and two fields that
+  hold texts, are ordered by their bytes, so `7:00` comes after `22:00`.
+- A version isn't a number: `1.10` is the number 1.1, which is less than `1.9`.
 - The sources are a list of names, or `any`, or `none`. Quote a name that has spaces. Check
   their spelling: a misspelled source allows nothing, and isn't flagged.
 

@@ -129,6 +129,36 @@ fn fields_of(operand: Operand) -> Set<Text>? {
   fields
 }
 
+// A value that would give wrong verdicts, with nothing in the report to show it.
+internal type Flaw = ordered_text(Text)
+
+// Returns the first one, in the order that the condition is written.
+internal fn first_flaw(condition: Filter) -> Flaw? {
+  claim (result is none) == is_flawless(condition)
+
+  match condition {
+    :all_of(parts) | :any_of(parts) | :none_of(parts) => {
+      for part in parts {
+        if first_flaw(part) is some(flaw) { return flaw }
+      }
+
+      none
+    }
+    :compare(left, :less | :at_most | :greater | :at_least, right) =>
+      flaw_in_order(left) else flaw_in_order(right)
+    :exists(_, inner) => first_flaw(inner)
+    else => none
+  }
+}
+
+fn flaw_in_order(operand: Operand) -> Flaw? {
+  if operand is :value(:text(text)) and not is_clock_time(text) {
+    :ordered_text(text)
+  } else {
+    none
+  }
+}
+
 // Whether it's two or three pairs of digits joined by colons, so that its bytes give its order.
 fn is_clock_time(text: Str) -> Bool {
   if text.size is not 5 | 8 { return false }

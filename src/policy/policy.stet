@@ -129,6 +129,8 @@ fn parse_rule(line: Line, declared: Set<Text>) -> Rule {
     if not declared.has(field) { fail line.mistake(undeclared_message(field, declared)) }
   }
 
+  if conditions.first_flaw(written) is some(flaw) { fail line.mistake(flaw_message(flaw)) }
+
   wording = wording_of(line.text[..at])
   Rule { line: line.number, text: line.text.trim(), wording, condition, fields, sources }
 }
@@ -142,6 +144,13 @@ fn after_arrow(line: Line, at: Size) -> Line { Line { ..line, text: line.text[at
 fn undeclared_message(field: Str, declared: Set<Text>) -> Text {
   names = declared.keys().join(", ")
   "`{field}` isn't one of the trace's fields ({names}). If it's a value, put it in quotes"
+}
+
+fn flaw_message(flaw: conditions.Flaw) -> Text {
+  match flaw {
+    :ordered_text(text) => "amounts have to be recorded as numbers. "
+      + "The text `{text}` can't be ordered, since it isn't a clock time such as 22:00"
+  }
 }
 
 // Finds the first arrow that's outside the condition's quoted texts and backticked names.

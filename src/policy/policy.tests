@@ -44,7 +44,7 @@ test "the texts of a comparison that ignores case are kept in lower case, at any
 }
 
 test "any other text keeps its case" {
-  written = each("lid = 'A'", "lid != 'A'", "lid < 'A'", "'A' >= lid", "lid in ('A', 'B')")
+  written = each("lid = 'A'", "lid != 'A'", "'A' = lid", "lid in ('A', 'B')")
   expect rule_of("{written} -> any").condition == filters.parse(written)
 }
 
@@ -144,7 +144,7 @@ test "a rule is the same whatever its condition's spacing and letter case" {
 test "a rule is different if spacing or letter case changes what its condition means" {
   (first, second) = each(
     (`lid = "a"`, each(`lid = "a "`, `lid = "A"`, `Lid = "a"`)),
-    ("'a b' < lid", each("'ab' < lid", "'a  b' < lid", "'a\tb' < lid", "'A b' < lid")),
+    ("'a b' = lid", each("'ab' = lid", "'a  b' = lid", "'a\tb' = lid", "'A b' = lid")),
     (`lid = "a\" or b"`, each(`lid = "a\" OR b"`, `lid = "a\"or b"`)),
     ("lid in ('a', 'b')", each("lid in ('a', 'B')", "Lid in ('a', 'b')")),
     ("lid in ('a', 1)", "lid in ('A', 1)"),
