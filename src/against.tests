@@ -132,7 +132,7 @@ test "changes in both directions are shown with their conflicts and undecided ru
       rule line 1: lid = "open" -> any
         decided 2 wakes, of which 2 changed verdict
       rule line 4: lid = "closed" and charge < 10 -> "power button"
-        decided 3 wakes, of which 3 changed verdict
+        decided 3 wakes, of which 3 changed verdict; undecided for 1 wake
 
     Kept rules that no longer decide a wake: 0
 
@@ -581,6 +581,50 @@ test "a change of case or spacing that changes a verdict is shown as an edit" wi
 
     """
   expect_result(old_rules, new_rules, wakes, CommandResult { exit_code: 1, stdout })
+}
+
+test "a removed or added rule says how many wakes it couldn't judge" with scenarios {
+  old_rules = """
+    true -> any
+    charge < 10 -> alarm
+
+    """
+  new_rules = """
+    true -> any
+    lid = "closed" and not docked -> alarm
+    lid = "open" -> any
+
+    """
+  wakes = """
+    fields lid, docked, charge
+    23:41 alarm lid=closed docked=false charge=7
+    01:17 usb lid=closed charge=low
+    08:00 usb lid=open docked=true
+
+    """
+  stdout = """
+    Compared: 3 wakes, blocked 0 before and 0 after
+      alarm: 1 wake, blocked 0 before and 0 after
+      usb: 2 wakes, blocked 0 before and 0 after
+
+    Newly blocked: 0
+
+    Newly allowed: 0
+
+    Rules removed: 1
+      rule line 2: charge < 10 -> alarm
+        decided 1 wake, of which 0 changed verdict; undecided for 2 wakes
+
+    Rules added: 2
+      rule line 2: lid = "closed" and not docked -> alarm
+        decided 1 wake, of which 0 changed verdict; undecided for 1 wake
+      rule line 3: lid = "open" -> any
+        decided 1 wake, of which 0 changed verdict
+
+    Kept rules that no longer decide a wake: 0
+
+    """
+  expect_result(old_rules, new_rules, wakes, CommandResult { exit_code: 0, stdout })
 }
 
 fn refused(message: Str) -> CommandResult {
