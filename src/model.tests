@@ -344,11 +344,15 @@ fn World.wake_label(self, at: Size) -> Text {
 
 fn World.idle_entry(self, at: Size) -> Text {
   matched = @wakes.count(wake => @rules[at].matches(wake))
-  undecided = @wakes.count(wake => @rules[at].why_undecided(wake) is not none)
   var entry = "  {@rule_label(at)}\n    matched {wakes_counted(matched)}"
   if matched > 0 { entry.add(", but gave way to more specific rules") }
-  if undecided > 0 { entry.add("; undecided for {wakes_counted(undecided)}") }
-  "{entry}\n"
+  "{entry}{@undecided_ending(at)}\n"
+}
+
+// Counts the notes that the usual audit has for the rule.
+fn World.undecided_ending(self, at: Size) -> Text {
+  undecided = @wakes.count(wake => @rules[at].why_undecided(wake) is not none)
+  if undecided == 0 { "" } else { "; undecided for {wakes_counted(undecided)}" }
 }
 
 fn World.expected_result(self) -> CommandResult {
@@ -606,6 +610,7 @@ fn Change.rule_entries(self, own: World, other: World) -> List<Text> {
     decided = own.decided_by(rule)
     changed = decided.count(wake => @alters(wake))
     counts = "decided {wakes_counted(decided.size)}, of which {changed} changed verdict"
+      + own.undecided_ending(at)
     entries.push(
       if decided.is_empty() { own.idle_entry(at) } else { "  {own.rule_label(at)}\n    {counts}\n" }
     )

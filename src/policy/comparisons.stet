@@ -3,7 +3,7 @@ pub module
 
 import traces { Wake }
 import ./audits { Audit }
-import ./decisions { decides, is_permitted, keeps_deciders }
+import ./decisions { decides, is_permitted, is_undecided, keeps_deciders }
 import ./policy { Rule, are_alike, has_alike }
 
 pub type Comparison { pub readonly before: Audit, pub readonly after: Audit }
@@ -19,8 +19,9 @@ pub data Tally {
 }
 
 // A rule that only one of the files has, by its position there. It decided `decided` wakes under
-// that file, and `changed` of those have another verdict under the other.
-pub data EditedRule { at: Size, decided: Int, changed: Int }
+// that file, and `changed` of those have another verdict under the other. It couldn't judge
+// `undecided` wakes.
+pub data EditedRule { at: Size, decided: Int, changed: Int, undecided: Int = 0 }
 
 pub fn compare(old_rules: [Rule], new_rules: [Rule], wakes: [Wake]) -> Comparison {
   claim identical(result.before, audits.replay(old_rules, wakes))
@@ -292,6 +293,7 @@ spec fn has_counts(comparison: Comparison, entry: EditedRule, rules: [Rule], siz
     and entry.decided == wakes.count(wake => decides(rules[entry.at], rules, wake))
     and entry.changed
       == wakes.count(wake => decides(rules[entry.at], rules, wake) and changes(comparison, wake))
+    and entry.undecided == wakes.count(wake => is_undecided(rules[entry.at], wake))
 }
 
 spec fn was_decided_by(listed: [EditedRule], audit: Audit, wake_at: Size) -> Bool {

@@ -121,6 +121,10 @@ spec fn applies(rule: Rule, wake: Wake) -> Bool {
   has_fields(rule, wake) and rule.condition.matches(wake.state) == some(true)
 }
 
+pub spec fn is_undecided(rule: Rule, wake: Wake) -> Bool {
+  not has_fields(rule, wake) or rule.condition.matches(wake.state) is none
+}
+
 spec fn lists(rule: Rule, wake: Wake) -> Bool {
   rule.sources is :any_source or (rule.sources is :only(names) and names.has(wake.source))
 }
