@@ -24,7 +24,8 @@ a change still makes a different rule, even on a trace that has no wake to tell 
 9. A trace that's cut at any byte is either refused, or gives each wake that it reports the verdict
    that the whole trace gives it.
 10. With `--against`, a wake is listed, once, exactly when the usual audits of the two rule files
-    give it different verdicts, and every count agrees with those audits.
+    give it different verdicts, and every count agrees with those audits. That includes each removed
+    or added rule's count of undecided wakes.
 11. Every wake that `--against` lists was decided by a removed rule before, or by an added rule
     after.
 12. With `--against`, nothing is printed unless all three files were accepted.

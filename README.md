@@ -110,8 +110,9 @@ place of the usual report:
 The sources with the most changed verdicts come first. A wake is listed only if it goes from allowed
 to denied or back, and not if just the reason changed. A removed or added rule has the number of
 wakes that it decided under its own file. If it decided none, so that the edit went untried, it has
-the usual report's line, such as "matched 0 wakes". The last list has the kept rules that decided a
-wake before, and decide none after.
+the usual report's line, such as "matched 0 wakes". Either line ends with "; undecided for 1 wake",
+or however many it was, if the rule couldn't judge some. The last list has the kept rules that
+decided a wake before, and decide none after.
 
 Two rules are the same if they allow the same sources, and their conditions differ at most in
 spacing and letter case. Spacing means spaces and tabs, whether there are many, one or none. A

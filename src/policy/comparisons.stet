@@ -21,7 +21,7 @@ pub data Tally {
 // A rule that only one of the files has, by its position there. It decided `decided` wakes under
 // that file, and `changed` of those have another verdict under the other. It couldn't judge
 // `undecided` wakes.
-pub data EditedRule { at: Size, decided: Int, changed: Int, undecided: Int = 0 }
+pub data EditedRule { at: Size, decided: Int, changed: Int, undecided: Int }
 
 pub fn compare(old_rules: [Rule], new_rules: [Rule], wakes: [Wake]) -> Comparison {
   claim identical(result.before, audits.replay(old_rules, wakes))
@@ -188,8 +188,9 @@ fn Comparison.rules_only_in(self, audit: Audit, other_rules: [Rule]) -> List<Edi
 fn Comparison.edited_rule(self, audit: Audit, at: Size) -> EditedRule {
   proved require identical(audit.wakes, @after.wakes) and at < audit.rules.size
   claim result.at == at and has_counts(self, result, audit.rules, @after.wakes.size)
+  claim result.undecided == @after.wakes.count(wake => is_undecided(audit.rules[at], wake))
 
-  var rule = EditedRule { at, decided: 0, changed: 0 }
+  var rule = EditedRule { at, decided: 0, changed: 0, undecided: audit.undecided_count(at) }
   for wake_at, decision in audit.decisions {
     invariant rule.at == at and has_counts(self, rule, audit.rules, wake_at)
 
@@ -276,6 +277,8 @@ spec fn lists_edits(
 
   (every entry in listed {
     has_counts(comparison, entry, rules, comparison.after.wakes.size)
+      and entry.undecided
+        == comparison.after.wakes.count(wake => is_undecided(rules[entry.at], wake))
       and not has_alike(other_rules, rules[entry.at])
   })
     and (every later in 1..listed.size { listed[later - 1].at < listed[later].at })
@@ -284,7 +287,8 @@ spec fn lists_edits(
     }
 }
 
-// Whether the entry is for one of the `rules`, and has its counts for the first `size` wakes.
+// Whether the entry is for one of the `rules`, and counts those of the first `size` wakes that it
+// decided.
 spec fn has_counts(comparison: Comparison, entry: EditedRule, rules: [Rule], size: Int) -> Bool {
   require 0 <= size <= comparison.after.wakes.size
 
@@ -293,7 +297,6 @@ spec fn has_counts(comparison: Comparison, entry: EditedRule, rules: [Rule], siz
     and entry.decided == wakes.count(wake => decides(rules[entry.at], rules, wake))
     and entry.changed
       == wakes.count(wake => decides(rules[entry.at], rules, wake) and changes(comparison, wake))
-    and entry.undecided == wakes.count(wake => is_undecided(rules[entry.at], wake))
 }
 
 spec fn was_decided_by(listed: [EditedRule], audit: Audit, wake_at: Size) -> Bool {

@@ -68,16 +68,22 @@ test "an edited rule is removed and added, with an entry for each copy" {
     ["true -> any", "lid -> usb, alarm", "lid and power -> any"],
     ["usb lid=true", "alarm lid=true", "wifi lid=true", "wifi"],
   )
-  expect change.compared().removed_rules()
-    == [EditedRule { at: 0, decided: 3, changed: 1 }, EditedRule { at: 2, decided: 3, changed: 1 }]
-  expect change.compared().added_rules()
-    == [EditedRule { at: 1, decided: 3, changed: 1 }, EditedRule { at: 2, decided: 0, changed: 0 }]
+  expect change.compared().removed_rules() == [
+    EditedRule { at: 0, decided: 3, changed: 1, undecided: 1 },
+    EditedRule { at: 2, decided: 3, changed: 1, undecided: 1 },
+  ]
+  expect change.compared().added_rules() == [
+    EditedRule { at: 1, decided: 3, changed: 1, undecided: 1 },
+    EditedRule { at: 2, decided: 0, changed: 0, undecided: 4 },
+  ]
 }
 
 test "an added rule that allows a wake in a conflict has still decided it" {
   change = edit_of(["true -> any"], ["lid -> usb", "power -> none"], ["usb lid=true power=true"])
-  expect change.compared().added_rules()
-    == [EditedRule { at: 0, decided: 1, changed: 1 }, EditedRule { at: 1, decided: 1, changed: 1 }]
+  expect change.compared().added_rules() == [
+    EditedRule { at: 0, decided: 1, changed: 1, undecided: 0 },
+    EditedRule { at: 1, decided: 1, changed: 1, undecided: 0 },
+  ]
 }
 
 test "a rule is newly idle only if it was kept, decided a wake before and decides none after" {

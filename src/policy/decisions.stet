@@ -37,6 +37,7 @@ pub fn fit(rule: Rule, wake: Wake) -> Fit {
 
 pub fn decide(rules: [Rule], wake: Wake) -> Decision {
   claim result.fits == rules.map(rule => fit(rule, wake))
+  claim shows_undecided(result, rules, wake)
 
   // The deciders are exactly the most specific matching rules.
   claim every at in result.deciders { at < rules.size }
@@ -123,6 +124,12 @@ spec fn applies(rule: Rule, wake: Wake) -> Bool {
 
 pub spec fn is_undecided(rule: Rule, wake: Wake) -> Bool {
   not has_fields(rule, wake) or rule.condition.matches(wake.state) is none
+}
+
+pub spec fn shows_undecided(decision: Decision, rules: [Rule], wake: Wake) -> Bool {
+  decision.fits.size == rules.size and every at, rule in rules {
+    (decision.fits[at] is :lacks_field | :cannot_compare) == is_undecided(rule, wake)
+  }
 }
 
 spec fn lists(rule: Rule, wake: Wake) -> Bool {

@@ -110,20 +110,21 @@ fn write_edited_rules<E>(heading: Str, audit: Audit, edited: [EditedRule], print
     if rule.decided == 0 {
       print("    {why_idle(audit, rule.at)}")
     } else {
-      print("    decided {count_wakes(rule.decided)}, of which {rule.changed} changed verdict")
+      decided = "decided {count_wakes(rule.decided)}, of which {rule.changed} changed verdict"
+      print("    {decided}{undecided_ending(rule.undecided)}")
     }
   }
 }
 
 fn why_idle(audit: Audit, rule_at: Size) -> Text {
   matched = audit.decisions.count(decision => decision.fits[rule_at] is :matches)
-  undecided =
-    audit.decisions.count(decision => decision.fits[rule_at] is :lacks_field | :cannot_compare)
-
   var why = "matched {count_wakes(matched)}"
   if matched > 0 { why.add(", but gave way to more specific rules") }
-  if undecided > 0 { why.add("; undecided for {count_wakes(undecided)}") }
-  why
+  why + undecided_ending(audit.undecided_count(rule_at))
+}
+
+fn undecided_ending(count: Int) -> Text {
+  if count > 0 { "; undecided for {count_wakes(count)}" } else { "" }
 }
 
 fn reasons(rules: [Rule], wake: Wake, decision: Decision) -> List<Text> {

@@ -119,9 +119,9 @@ test "a comparison shows each rule with its own file's line number, text and cou
     "",
     "Rules added: 2",
     "  rule line 2: power -> none",
-    "    decided 1 wake, of which 1 changed verdict",
+    "    decided 1 wake, of which 1 changed verdict; undecided for 1 wake",
     "  rule line 4: lid and charge -> any",
-    "    decided 1 wake, of which 1 changed verdict",
+    "    decided 1 wake, of which 1 changed verdict; undecided for 1 wake",
     "",
     "Kept rules that no longer decide a wake: 0",
   ]
