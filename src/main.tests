@@ -248,3 +248,55 @@ test "clock times, and two fields that hold texts, are ordered by their bytes" w
     expect run_command("rules trace") == CommandResult { exit_code: 1, stdout }
   })
 }
+
+test "a time in a trace can lack its seconds, or be at either end of the calendar" with scenarios {
+  rules = """
+    true -> any
+    at > 2027-01-06 -> none
+    at = 2027-01-05T23:30:00Z or at = 0000-01-01T00:00:00+01:00 -> alarm
+
+    """
+  wakes = """
+    fields at
+    a usb at=2027-01-06T23:41Z
+    b usb at=9999-12-31T23:59:59-05:00
+    c usb at=2027-01-05T18:30-05:00
+    d alarm at=0000-01-01T00:00:00+01:00
+    e usb at=2027-01-06T00:00Z
+    f usb at=2027-01-06T23:41
+    g usb at="2027-01-06T23:41Z"
+
+    """
+  stdout = """
+    Verdicts: 7 wakes
+      denied   trace line 2: a usb at=2027-01-06T23:41Z
+               by rule line 2: at > 2027-01-06 -> none
+      denied   trace line 3: b usb at=9999-12-31T23:59:59-05:00
+               by rule line 2: at > 2027-01-06 -> none
+      denied   trace line 4: c usb at=2027-01-05T18:30-05:00
+               by rule line 3: at = 2027-01-05T23:30:00Z or at = 0000-01-01T00:00:00+01:00 -> alarm
+      allowed  trace line 5: d alarm at=0000-01-01T00:00:00+01:00
+               by rule line 3: at = 2027-01-05T23:30:00Z or at = 0000-01-01T00:00:00+01:00 -> alarm
+      allowed  trace line 6: e usb at=2027-01-06T00:00Z
+               by rule line 1: true -> any
+      allowed  trace line 7: f usb at=2027-01-06T23:41
+               by rule line 1: true -> any
+               undecided for rule line 2: it compares values of different types
+               undecided for rule line 3: it compares values of different types
+      allowed  trace line 8: g usb at="2027-01-06T23:41Z"
+               by rule line 1: true -> any
+               undecided for rule line 2: it compares values of different types
+               undecided for rule line 3: it compares values of different types
+
+    Wakes that the policy would have blocked: 3
+      trace line 2: a usb at=2027-01-06T23:41Z
+      trace line 3: b usb at=9999-12-31T23:59:59-05:00
+      trace line 4: c usb at=2027-01-05T18:30-05:00
+
+    Rules that never decided a wake: 0
+
+    """
+  with_files(rules, wakes, () => {
+    expect run_command("rules trace") == CommandResult { exit_code: 1, stdout }
+  })
+}
