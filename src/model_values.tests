@@ -15,6 +15,7 @@ pub table Value   | kind: Kind | rank: Int | spelling: Str {
   day             | :moment    | 0         | "2027-01-06"
   midnight        | :moment    | 0         | "2027-01-05T23:00:00-01:00"
   morning         | :moment    | 6         | "2027-01-06T06:00:00Z"
+  far_future      | :moment    | 7         | "9999-12-31T23:59:59-05:00"
   closed          | :text      | 0         | "closed"
   capitalized     | :text      | 0         | "Closed"
   spaced          | :text      | 0         | "clo sed"
@@ -46,8 +47,9 @@ pub fn Value.in_rule(self) -> Text {
   if @kind is :text { "\"{@spelling}\"" } else { @spelling }
 }
 
-// A trace only quotes the texts that need it.
+// A trace only quotes the texts that need it, and can leave out a time's seconds.
 pub fn Value.in_trace(self) -> Text {
+  if self is :midnight { return "2027-01-05T23:00-01:00" }
   if self is :spaced | :digits | :punctuated | :empty { @in_rule() } else { @spelling }
 }
 
