@@ -31,6 +31,8 @@ a change still makes a different rule, even on a trace that has no wake to tell 
 12. With `--against`, nothing is printed unless all three files were accepted.
 13. Tidying the layout of a rule file shows no rule as removed or added.
 14. No rule is loaded that orders a quoted text, unless that's a clock time.
+15. A number, date or time that a rule accepts equals itself when a wake records it with the same
+    spelling.
 
 ## Other rules
 - The trace's format and the rule file's `condition -> sources` are as README.md gives them.
@@ -54,6 +56,7 @@ a change still makes a different rule, even on a trace that has no wake to tell 
 - Names of fields and sources are case-sensitive, as is `=` on texts. Keywords aren't, and nor are
   `contains`, `starts_with` and `like`.
 - A wake's time is only shown, and wakes are reported in the trace's order.
+- A time whose year begins with `+` is refused in a condition, and is a text in a trace.
 - Times in a state or a condition are compared to the microsecond.
 - A trace is refused if it has a second `fields` line or declares a field twice, or if a wake
   repeats a field or has an undeclared one.

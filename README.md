@@ -66,6 +66,8 @@ state, as in [examples/night.trace](examples/night.trace):
 
 A value is a number, `true`, `false`, a date or an RFC 3339 time if it looks like one, and otherwise
 a text. Quote a text that has spaces, commas, quotes or `=`, or that looks like one of the others.
+Any word that's a time in a condition is that same time here. In a trace, though not in a condition,
+a time may also leave out its seconds, as in `at=2027-01-06T23:41Z`. It still needs its `Z` or offset.
 
 The trace's last line needs a line ending, even if it's a comment, since a recorder that died may
 have cut it short. A trace is refused if it has no LF, or if anything but spaces follows its last

@@ -57,7 +57,7 @@ test "a word with seconds is the same time in a trace as in a rule, or else a te
 }
 
 test "a trace can leave out a time's seconds, and a rule can't" {
-  (day, minute) = (each(days), each(each(minutes), "T23", ""))
+  (day, minute) = (each(days), each(each(minutes), "T23", "T"))
   for zone in zones {
     word = "{day}{minute}{zone}"
     expect in_trace(word) == (in_rule("{day}{minute}:00{zone}") else Value.text(word))

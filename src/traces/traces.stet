@@ -149,8 +149,21 @@ fn value_of(word: Word) -> Value {
   if word.text.to_int() is some(number) { return :int(number) }
   if decimal.Unbounded.read(word.text) is some(number) { return :decimal(number) }
   if time.Date.parse(word.text) is some(date) { return :date(date) }
-  if time.parse(word.text) is some(moment) { return :time(moment) }
+  if moment_of(word.text) is some(moment) { return :time(moment) }
   :text(word.text)
+}
+
+// Reads a time as a condition does, except that it may leave out its seconds.
+fn moment_of(word: Str) -> Moment? {
+  // `parse_moment` takes a year such as +010000, but no value in a condition begins with a plus.
+  if word.starts_with("+") { return none }
+
+  minutes_end = (try word.find(':')) + ":00".size
+  if word.get(minutes_end) is some('Z' | 'z' | '+' | '-') {
+    return time.parse_moment("{word[..minutes_end]}:00{word[minutes_end..]}")
+  }
+
+  time.parse_moment(word)
 }
 
 // A wake's state has only declared fields, and a null never counts as a reading.
