@@ -627,6 +627,50 @@ test "a removed or added rule says how many wakes it couldn't judge" with scenar
   expect_result(old_rules, new_rules, wakes, CommandResult { exit_code: 0, stdout })
 }
 
+test "a form feed or a vertical tab in a condition is spacing" with scenarios {
+  old_rules = """
+    true -> any
+    lid = "open" and docked -> any
+
+    """
+  new_rules = """
+    true\u{c}-> any
+    lid\u{b}=\u{c}"open" and\u{b}docked -> any
+    \u{c}lid = "closed" -> alarm
+
+    """
+  wakes = """
+    fields lid, docked
+    03:12 usb lid=closed docked=false
+    08:00 usb lid=open docked=true
+    09:00 usb lid=open docked=false
+
+    """
+  stdout = """
+    Compared: 3 wakes, blocked 0 before and 1 after
+      usb: 3 wakes, blocked 0 before and 1 after
+
+    Newly blocked: 1
+      trace line 2: 03:12 usb lid=closed docked=false
+        before:
+          by rule line 1: true -> any
+        after:
+          by rule line 3: lid = "closed" -> alarm
+
+    Newly allowed: 0
+
+    Rules removed: 0
+
+    Rules added: 1
+      rule line 3: lid = "closed" -> alarm
+        decided 1 wake, of which 1 changed verdict
+
+    Kept rules that no longer decide a wake: 0
+
+    """
+  expect_result(old_rules, new_rules, wakes, CommandResult { exit_code: 1, stdout })
+}
+
 fn refused(message: Str) -> CommandResult {
   CommandResult { exit_code: 2, stderr: "wake-audit: {message}\n" }
 }
