@@ -2,7 +2,7 @@
 // The world is small, so that rules often match and tie.
 import server/scenarios { CommandResult, run_command, write_file }
 import ./main
-import ./model_layouts { Fillers, Layout, Spacing, Style, line_number }
+import ./model_layouts { Fillers, Layout, Spacing, Style, line_number, printed }
 import ./model_values { Comparison, Value, compared }
 
 // The first three are always true or false, and the last two can hold a value of any kind.
@@ -275,7 +275,7 @@ fn World.wake_line(self, at: Size) -> Int {
 }
 
 fn World.rule_label(self, at: Size) -> Text {
-  "rule line {@rule_line(at)}: {@rules[at].layout.shown(@rules[at].written().replace("\t", " "))}"
+  "rule line {@rule_line(at)}: {printed(@rules[at].layout.shown(@rules[at].written()))}"
 }
 
 fn World.explanation(self, wake: ModelWake) -> List<Text> {

@@ -23,6 +23,11 @@ pub fn Layout.shown(self, line: Str) -> Text {
   if @has_comment { "{line} # it's not -> usb, dock=true" } else { line }
 }
 
+// Returns a rule's line with its spaces as the report shows them.
+pub fn printed(line: Str) -> Text {
+  line.replace("\t", " ").replace("\u{b}", "\u{fffd}").replace("\u{c}", "\u{fffd}")
+}
+
 // Returns the line and those above it, with no LF at the end.
 pub fn Layout.written(self, line: Str) -> Text {
   indent = if @is_indented { " \t" } else { "" }
@@ -34,10 +39,11 @@ pub fn Layout.written(self, line: Str) -> Text {
 pub fn line_number(layouts: [Layout]) -> Int { layouts.sum(layout => layout.above.size + 1) }
 
 // `gap` goes where a condition may have spacing, and `space` where it needs some.
-pub table Spacing | gap: Str | space: Str {
-  usual           | " "      | " "
-  tight           | ""       | " "
-  wide            | " \t "   | "\t"
+pub table Spacing | gap: Str     | space: Str {
+  usual           | " "          | " "
+  tight           | ""           | " "
+  wide            | " \t "       | "\t"
+  paged           | "\u{c}\u{b}" | "\u{b}"
 }
 
 // How a condition is written. `is_upper` puts it in capitals wherever that keeps its meaning.

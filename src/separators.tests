@@ -1,4 +1,5 @@
 // What separates the words and lines of a file can't be seen, so it mustn't change what's read.
+import filters
 import policy
 import syntax
 import traces
@@ -35,6 +36,26 @@ test "any space separates words, and is part of one only inside quotes" {
   listed = "true ->_any_\ntrue ->_none_# usb\ntrue ->_usb_,_'a_b'_,_alarm_"
   expect policy.parse(listed.replace("_", gap).bytes, recorded.fields).map(rule => rule.sources)
     == [:any_source, :only([]), :only(["usb", "a{gap}b", "alarm"])]
+}
+
+// `_` stands wherever a condition can have spacing, and `~` in its quoted texts and names.
+const spaced_conditions = [
+  "_true_",
+  "_not_(_lid_!=_null_or_-1_<=_lid_)_and_lid_not_in_(_2027-01-06_,_1.5_)_",
+  "_lid_=_\"~a~\"_or_lid_like_'~'_or_`a~b`_",
+  "_lid_=_\"'~\"_or_lid_=_'\\'~\\\\'_or_`a\\`~`_=_\"\\\"~->\"_",
+]
+
+test "any ASCII space separates a condition's words, and is kept in quotes and backticks" {
+  (pattern, space) = (each(spaced_conditions), each(spaces.filter(next => Int(next) < 0x80)))
+  declared: Set<Text> = Set.of(["lid", "a{space}b", "a`{space}"])
+  quoted = pattern.replace("~", "{space}")
+  plain = quoted.replace("_", " ")
+  spaced = quoted.replace("_", each("{space}", " {space}{space}"))
+
+  rules = policy.parse("{plain}-> any\n{spaced}-> any".bytes, declared)
+  expect rules[1].condition == filters.parse(plain)
+  expect rules[1].is_same_as(rules[0]) == (space != '\r' or pattern == "_true_")
 }
 
 // All that Unicode counts as ending a line, and the doubled endings of a serial console's log.
