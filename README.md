@@ -117,9 +117,9 @@ or however many it was, if the rule couldn't judge some. The last list has the k
 decided a wake before, and decide none after.
 
 Two rules are the same if they allow the same sources, and their conditions differ at most in
-spacing and letter case. Spacing means spaces and tabs, whether there are many, one or none. A
-rule's place, its comment, and the order, quoting or repeating of its sources don't matter either.
-So these are one rule:
+spacing and letter case. Spacing means spaces, tabs, vertical tabs and form feeds, whether there
+are many, one or none. A rule's place, its comment, and the order, quoting or repeating of its
+sources don't matter either. So these are one rule:
 
     lid in ("open", "ajar") and not docked -> usb, alarm
     lid IN("open","ajar")   AND NOT docked -> alarm, usb

@@ -41,7 +41,7 @@ test "any space separates words, and is part of one only inside quotes" {
 // `_` stands wherever a condition can have spacing, and `~` in its quoted texts and names.
 const spaced_conditions = [
   "_true_",
-  "_not_(_lid_!=_null_or_-1_<=_lid_)_and_lid_not_in_(_2027-01-06_,_1.5_)_",
+  "_not_(_lid_!=_null_or_2027-01-06_<=_lid_)_and_lid_not_in_(_-1_,_1.5_)_",
   "_lid_=_\"~a~\"_or_lid_like_'~'_or_`a~b`_",
   "_lid_=_\"'~\"_or_lid_=_'\\'~\\\\'_or_`a\\`~`_=_\"\\\"~->\"_",
 ]

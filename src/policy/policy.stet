@@ -95,7 +95,7 @@ fn parse_rule(line: Line, declared: Set<Text>) -> Rule {
   // fields, and has only values that it can compare rightly.
   claim succeeds
     == (find_arrow(line.text) is some(at)
-      and filters.parse(line.text[..at]) returns written
+      and filters.parse(with_plain_spaces(line.text[..at])) returns written
       and conditions.is_plain(written)
       and conditions.is_flawless(written)
       and (every field: Text {
@@ -106,8 +106,8 @@ fn parse_rule(line: Line, declared: Set<Text>) -> Rule {
   // The rule is made of those halves.
   claim if succeeds {
     find_arrow(line.text) is some(at)
-      and result.wording == wording_of(line.text[..at])
-      and filters.parse(line.text[..at]) returns written
+      and result.wording == wording_of(with_plain_spaces(line.text[..at]))
+      and filters.parse(with_plain_spaces(line.text[..at])) returns written
       and identical(result.condition, conditions.prepare(written))
       and (every field: Text { result.fields.has(field) == conditions.names(written, field) })
       and result.sources == parse_sources(after_arrow(line, at))
@@ -117,7 +117,8 @@ fn parse_rule(line: Line, declared: Set<Text>) -> Rule {
     "expected `condition {arrow} sources`, with the arrow outside any quotes"
   )
 
-  written = filters.parse(line.text[..at]) catch e {
+  condition_text = with_plain_spaces(line.text[..at])
+  written = filters.parse(condition_text) catch e {
     fail line.mistake("in the condition, {e.public_message()}")
   }
 
@@ -131,7 +132,7 @@ fn parse_rule(line: Line, declared: Set<Text>) -> Rule {
 
   if conditions.first_flaw(written) is some(flaw) { fail line.mistake(flaw_message(flaw)) }
 
-  wording = wording_of(line.text[..at])
+  wording = wording_of(condition_text)
   Rule { line: line.number, text: line.text.trim(), wording, condition, fields, sources }
 }
 
@@ -153,6 +154,37 @@ fn flaw_message(flaw: conditions.Flaw) -> Text {
   }
 }
 
+// Follows a condition's quoted texts and backticked names, a byte at a time.
+type Quoting { open_quote: u8? = none, is_escaped: Bool = false }
+
+fn Quoting.is_outside(self) -> Bool { @open_quote is none }
+
+fn Quoting.step_over(edit self, byte: u8) {
+  if @open_quote is some(quote) {
+    if byte == quote and not @is_escaped { @open_quote = none }
+    @is_escaped = byte == '\\' and not @is_escaped
+  } else if byte is '"' | '\'' | '`' {
+    @open_quote = byte
+  }
+}
+
+// Puts a space for each vertical tab and form feed outside quotes, since `filters` refuses those.
+fn with_plain_spaces(condition: Str) -> Text {
+  // Nothing else changes, so a mistake is still blamed on the right byte.
+  claim result.size == condition.size
+  claim every at, byte in condition.bytes {
+    result[at] == byte or (byte is '\u{b}' | '\u{c}' and result[at] == ' ')
+  }
+
+  var spaced = List<u8>(), quoting = Quoting {}
+  for byte in condition.bytes {
+    spaced.push(if byte is '\u{b}' | '\u{c}' and quoting.is_outside() { ' ' } else { byte })
+    quoting.step_over(byte)
+  }
+
+  spaced.into_text() else panic("only ASCII bytes were replaced")
+}
+
 // Finds the first arrow that's outside the condition's quoted texts and backticked names.
 fn find_arrow(text: Str) -> Size? {
   claim if result is some(at) { appears_at(text.bytes, "->".bytes, at) }
@@ -165,25 +197,20 @@ fn find_arrow(text: Str) -> Size? {
     }
   }
 
-  var open_quote: u8? = none, is_escaped = false
+  var quoting = Quoting {}
   for at, byte in text.bytes {
     invariant if has_simple_quotes(text.bytes) {
-      not is_escaped
-        and open_quote == if text.bytes[..at].count_of('"') % 2 == 0 { none } else { some('"') }
+      not quoting.is_escaped
+        and quoting.open_quote
+          == if text.bytes[..at].count_of('"') % 2 == 0 { none } else { some('"') }
     }
 
     invariant if has_simple_quotes(text.bytes) {
       every done in 0..at { not is_bare_arrow(text.bytes, done) }
     }
 
-    if open_quote is some(quote) {
-      if byte == quote and not is_escaped { open_quote = none }
-      is_escaped = byte == '\\' and not is_escaped
-    } else if byte is '"' | '\'' | '`' {
-      open_quote = byte
-    } else if text.bytes[at..].starts_with(arrow) {
-      return at
-    }
+    if quoting.is_outside() and text.bytes[at..].starts_with(arrow) { return at }
+    quoting.step_over(byte)
   }
 
   none

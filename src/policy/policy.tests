@@ -87,7 +87,7 @@ test "a bad rule is refused with its line" {
     ("lid = 1: alarm", "expected `condition -> sources`, with the arrow outside any quotes"),
     ("lid = \"a -> any", "expected `condition -> sources`, with the arrow outside any quotes"),
     ("  lid == 1 -> any", "in the condition, expected one = and not two at byte 7"),
-    ("lid = 1\u{c} -> any", "in the condition, expected the end at byte 7"),
+    ("\u{b}lid = 1\u{c}2 -> any", "in the condition, expected the end at byte 9"),
     ("-> any", "in the condition, the filter is blank. To let every row through, write true"),
     ("lid ->", "expected a wake source, `any` or `none`"),
     ("lid -> power button", "expected a comma after `power`. A name with spaces needs quotes"),
@@ -119,6 +119,7 @@ test "a rule is the same whatever its comment, its outer spaces and the way it l
   (first, second) = each(
     (`lid = "closed" -> usb, alarm`, `  lid = "closed"   -> alarm, "usb", alarm  # in a bag`),
     ("lid->any", "\r\t lid \t\r-> ANY"),
+    ("lid->any", "\u{b}\r\u{c}lid\r\u{b}-> any"),
     ("lid -> none", "lid -> None # usb"),
     (`lid = "->" -> 'a b'`, `lid = "->"->"a b"`),
   )
@@ -145,6 +146,7 @@ test "a rule is different if spacing or letter case changes what its condition m
   (first, second) = each(
     (`lid = "a"`, each(`lid = "a "`, `lid = "A"`, `Lid = "a"`)),
     ("'a b' = lid", each("'ab' = lid", "'a  b' = lid", "'a\tb' = lid", "'A b' = lid")),
+    ("lid like 'a b'", each("lid like 'a\u{b}b'", "lid like 'a\u{c}b'")),
     (`lid = "a\" or b"`, each(`lid = "a\" OR b"`, `lid = "a\"or b"`)),
     ("lid in ('a', 'b')", each("lid in ('a', 'B')", "Lid in ('a', 'b')")),
     ("lid in ('a', 1)", "lid in ('A', 1)"),
