@@ -300,3 +300,60 @@ test "a time in a trace can lack its seconds, or be at either end of the calenda
     expect run_command("rules trace") == CommandResult { exit_code: 1, stdout }
   })
 }
+
+test "a rule with a number past the limit is refused" with scenarios {
+  rules = "x in (1e999999999, -1e-999999999, 0) -> alarm\nx = 1e99999999999999999998 -> any\n"
+  with_files(rules, "fields x\n03:12 usb x=1e99999999999999999999\n", () => {
+    expect run_command("rules trace") == refused(
+      "rules: line 2: a number, sign aside, has to be zero or from 1e-999999999 to 1e999999999"
+    )
+  })
+}
+
+test "in a trace, a number past the limit is a text" with scenarios {
+  rules = """
+    x = 1e999999999 or x = -1e-999999999 or x = 0 -> alarm
+    x in ("1e4567890123", "2e999999999", "1e-1000000000") -> usb
+
+    """
+  wakes = """
+    fields x
+    a alarm x=10e999999998
+    b alarm x=-1e-999999999
+    c usb x=1e4567890123
+    d usb x=2e999999999
+    e usb x=1e-1000000000
+    f usb x=1e99999999999999999999
+
+    """
+  stdout = """
+    Verdicts: 6 wakes
+      allowed  trace line 2: a alarm x=10e999999998
+               by rule line 1: x = 1e999999999 or x = -1e-999999999 or x = 0 -> alarm
+               undecided for rule line 2: it compares values of different types
+      allowed  trace line 3: b alarm x=-1e-999999999
+               by rule line 1: x = 1e999999999 or x = -1e-999999999 or x = 0 -> alarm
+               undecided for rule line 2: it compares values of different types
+      allowed  trace line 4: c usb x=1e4567890123
+               by rule line 2: x in ("1e4567890123", "2e999999999", "1e-1000000000") -> usb
+               undecided for rule line 1: it compares values of different types
+      allowed  trace line 5: d usb x=2e999999999
+               by rule line 2: x in ("1e4567890123", "2e999999999", "1e-1000000000") -> usb
+               undecided for rule line 1: it compares values of different types
+      allowed  trace line 6: e usb x=1e-1000000000
+               by rule line 2: x in ("1e4567890123", "2e999999999", "1e-1000000000") -> usb
+               undecided for rule line 1: it compares values of different types
+      denied   trace line 7: f usb x=1e99999999999999999999
+               no rule matches
+               undecided for rule line 1: it compares values of different types
+
+    Wakes that the policy would have blocked: 1
+      trace line 7: f usb x=1e99999999999999999999
+
+    Rules that never decided a wake: 0
+
+    """
+  with_files(rules, wakes, () => {
+    expect run_command("rules trace") == CommandResult { exit_code: 1, stdout }
+  })
+}
