@@ -1,5 +1,6 @@
 // Prepares a condition that `filters` has parsed for use in a rule.
 import filters { Filter, Operand, Record, Value }
+import syntax/numbers
 
 internal fn prepare(written: Filter) -> Filter {
   claim if not has_mixed_list(written) { differs_only_in_case(result, written) }
@@ -193,15 +194,30 @@ internal spec fn is_plain(condition: Filter) -> Bool {
   }
 }
 
-// Whether each text that the condition orders is a clock time.
+// Whether each text that the condition orders is a clock time, and each number is within the limit.
 internal spec fn is_flawless(condition: Filter) -> Bool {
   match condition {
     :all_of(parts) | :any_of(parts) | :none_of(parts) => every part in parts { is_flawless(part) }
-    :compare(left, :less | :at_most | :greater | :at_least, right) =>
-      has_order(left) and has_order(right)
+    :compare(left, comparison, right) => is_exact_operand(left)
+      and is_exact_operand(right)
+      and if comparison is :less | :at_most | :greater | :at_least {
+        has_order(left) and has_order(right)
+      } else {
+        true
+      }
+    :one_of(operand, values) => is_exact_operand(operand)
+      and every value in values { is_exact(value) }
+    :is_null(operand) => is_exact_operand(operand)
     :exists(_, inner) => is_flawless(inner)
-    else => true
   }
+}
+
+spec fn is_exact_operand(operand: Operand) -> Bool {
+  if operand is :value(value) { is_exact(value) } else { true }
+}
+
+spec fn is_exact(value: Value) -> Bool {
+  if value is :decimal(number) { numbers.is_within_limit(number) } else { true }
 }
 
 spec fn has_order(operand: Operand) -> Bool {

@@ -8,6 +8,7 @@ import decimal
 import filters { Record, Value }
 import syntax { Line, Mistake, Word }
 import time
+import syntax/numbers
 
 // `text` is the line as it was written. `state` has only the fields that were recorded.
 pub data Wake { line: Int, text: Text, source: Text, state: Record }
@@ -166,7 +167,14 @@ fn moment_of(word: Str) -> Moment? {
   time.parse_moment(word)
 }
 
-// A wake's state has only declared fields, and a null never counts as a reading.
+// A wake's state has only declared fields and numbers within the limit, and a null never counts as
+// a reading.
 spec fn is_recorded_with(fields: Set<Text>, wake: Wake) -> Bool {
-  every name, value in wake.state { fields.has(name) and value is not :null }
+  every name, value in wake.state {
+    fields.has(name) and match value {
+      :null => false
+      :decimal(number) => numbers.is_within_limit(number)
+      else => true
+    }
+  }
 }
