@@ -32,7 +32,7 @@ a change still makes a different rule, even on a trace that has no wake to tell 
 13. Tidying the layout of a rule file shows no rule as removed or added.
 14. No rule is loaded that orders a quoted text, unless that's a clock time.
 15. A number, date or time that a rule accepts equals itself when a wake records it with the same
-    spelling.
+    spelling. Different numbers are never equal.
 
 ## Other rules
 - The trace's format and the rule file's `condition -> sources` are as README.md gives them.
@@ -62,7 +62,10 @@ a change still makes a different rule, even on a trace that has no wake to tell 
   repeats a field or has an undeclared one.
 - A condition is refused if it uses `.` or `^` to reach a related row.
 - A clock time's digits are 0 to 9, and needn't name a real time, so `"24:00"` is one.
-- A text that can't be ordered is only blamed if its line has no other mistake.
+- A text that can't be ordered, or a number past the limit, is only blamed if its line has no other
+  kind of mistake. Of several, the first is blamed.
+- The limit is on a number's value and not its spelling, so `10e999999998` and `0e9999999999` are
+  numbers.
 - The first mistake stops the run, with its file and line, and no report. The trace is read first,
   then RULES, and then OLD, which is checked just as RULES is.
 - An empty trace has no LF, so it's refused as cut short. So is one that ends inside a character.

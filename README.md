@@ -48,6 +48,8 @@ Each line is `condition -> sources`, as in [examples/laptop.rules](examples/lapt
   of `<`, `<=`, `>` or `>=`, as in `charge > "20%"`. The exception is a clock time, which is two or
   three pairs of digits joined by colons, as in `clock >= "22:00"`. Clock times, and two fields that
   hold texts, are ordered by their bytes, so `7:00` comes after `22:00`.
+- A number, sign aside, is zero or lies from `1e-999999999` to `1e999999999`, both included. A rule
+  with any other is refused. In a trace such a word is a text, since it may be a serial number.
 - A version isn't a number: `1.10` is the number 1.1, which is less than `1.9`.
 - The sources are a list of names, or `any`, or `none`. Quote a name that has spaces. Check
   their spelling: a misspelled source allows nothing, and isn't flagged.

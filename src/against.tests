@@ -683,6 +683,10 @@ test "OLD is checked just as RULES is" with scenarios {
       "true -> any\ndocked -> any\n",
       "`docked` isn't one of the trace's fields (lid). If it's a value, put it in quotes",
     ),
+    (
+      "true -> any\nlid = -1e-1000000000 -> any\n",
+      "a number, sign aside, has to be zero or from 1e-999999999 to 1e999999999",
+    ),
     ("true -> any\n# in a bag\u{0}\n", "this line has the control character U+0000"),
   )
   expect_result(bad_rules, "true -> any\n", one_wake, refused("old.rules: line 2: {message}"))

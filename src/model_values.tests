@@ -23,6 +23,7 @@ pub table Value   | kind: Kind | rank: Int | spelling: Str {
   middle          | :text      | 0         | "lose"
   pattern         | :text      | 0         | "c_o%D"
   digits          | :text      | 0         | "10"
+  serial          | :text      | 0         | "2e999999999"
   amount          | :text      | 0         | "20%"
   late            | :text      | 0         | "22:00"
   early           | :text      | 0         | "06:00:30"

@@ -131,7 +131,7 @@ fn fields_of(operand: Operand) -> Set<Text>? {
 }
 
 // A value that would give wrong verdicts, with nothing in the report to show it.
-internal type Flaw = ordered_text(Text)
+internal type Flaw = ordered_text(Text) | number_past_limit
 
 // Returns the first one, in the order that the condition is written.
 internal fn first_flaw(condition: Filter) -> Flaw? {
@@ -145,18 +145,32 @@ internal fn first_flaw(condition: Filter) -> Flaw? {
 
       none
     }
-    :compare(left, :less | :at_most | :greater | :at_least, right) =>
-      flaw_in_order(left) else flaw_in_order(right)
+    :compare(left, comparison, right) => {
+      is_ordered = comparison is :less | :at_most | :greater | :at_least
+      operand_flaw(left, is_ordered) else operand_flaw(right, is_ordered)
+    }
+    :one_of(operand, values) => {
+      if operand_flaw(operand) is some(flaw) { return flaw }
+      for value in values {
+        if value_flaw(value) is some(flaw) { return flaw }
+      }
+
+      none
+    }
+    :is_null(operand) => operand_flaw(operand)
     :exists(_, inner) => first_flaw(inner)
-    else => none
   }
 }
 
-fn flaw_in_order(operand: Operand) -> Flaw? {
-  if operand is :value(:text(text)) and not is_clock_time(text) {
-    :ordered_text(text)
-  } else {
-    none
+fn operand_flaw(operand: Operand, is_ordered: Bool = false) -> Flaw? {
+  if operand is :value(value) { value_flaw(value, is_ordered) } else { none }
+}
+
+fn value_flaw(value: Value, is_ordered: Bool = false) -> Flaw? {
+  match value {
+    :text(text) if is_ordered and not is_clock_time(text) => :ordered_text(text)
+    :decimal(number) if not numbers.is_within_limit(number) => :number_past_limit
+    else => none
   }
 }
 
@@ -206,18 +220,14 @@ internal spec fn is_flawless(condition: Filter) -> Bool {
         true
       }
     :one_of(operand, values) => is_exact_operand(operand)
-      and every value in values { is_exact(value) }
+      and every value in values { numbers.is_exact(value) }
     :is_null(operand) => is_exact_operand(operand)
     :exists(_, inner) => is_flawless(inner)
   }
 }
 
 spec fn is_exact_operand(operand: Operand) -> Bool {
-  if operand is :value(value) { is_exact(value) } else { true }
-}
-
-spec fn is_exact(value: Value) -> Bool {
-  if value is :decimal(number) { numbers.is_within_limit(number) } else { true }
+  if operand is :value(value) { numbers.is_exact(value) } else { true }
 }
 
 spec fn has_order(operand: Operand) -> Bool {

@@ -5,6 +5,7 @@ pub module
 
 import filters { Filter }
 import syntax { Line, Mistake }
+import syntax/numbers
 import ./conditions
 
 pub type Sources = any_source | only(List<Text>)
@@ -151,6 +152,8 @@ fn flaw_message(flaw: conditions.Flaw) -> Text {
   match flaw {
     :ordered_text(text) => "amounts have to be recorded as numbers. "
       + "The text `{text}` can't be ordered, since it isn't a clock time such as 22:00"
+    :number_past_limit =>
+      "a number, sign aside, has to be zero or from {numbers.smallest} to {numbers.largest}"
   }
 }
 

@@ -77,9 +77,15 @@ test "the only texts that can be ordered are two or three pairs of digits joined
   }
 }
 
-test "a line's other mistakes are blamed before a text that it orders" {
-  rule = each("lid < 'a' and dock -> any", "lid.x < 'a' -> any", "lid < 'a' ->")
-  expect refusal(rule) == refusal(rule.replace("<", "="))
+test "a line's other mistakes are blamed before a text that it orders, or a number past the limit" {
+  rule = each("lid < ? and dock -> any", "lid.x < ? -> any", "lid < ? ->")
+  expect refusal(rule.replace("?", each("'a'", "2e999999999"))) == refusal(rule.replace("?", "1"))
+}
+
+test "of a text that's ordered and a number past the limit, the first is blamed" {
+  (first, second) = each(("'a'", "2e999999999"), ("2e999999999", "'a'"))
+  expect refusal(each("{first} < {second} -> any", "lid < {first} or lid < {second} -> any"))
+    == refusal("lid < {first} -> any")
 }
 
 test "a bad rule is refused with its line" {

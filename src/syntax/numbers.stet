@@ -3,6 +3,7 @@
 pub module
 
 import decimal { Unbounded }
+import filters { Value }
 
 pub const smallest = "1e-999999999"
 pub const largest = "1e999999999"
@@ -17,3 +18,8 @@ pub fn is_within_limit(number: Unbounded) -> Bool {
 }
 
 fn number_of(text: Str) -> Unbounded { Unbounded.read(text) else panic("a limit is a number") }
+
+// Whether the value is anything but a number past the limit. This is for claims.
+pub spec fn is_exact(value: Value) -> Bool {
+  if value is :decimal(number) { is_within_limit(number) } else { true }
+}

@@ -125,6 +125,8 @@ fn parse_wake(line: Line, fields: Set<Text>) -> Wake {
   }
 
   while not reader.is_done() {
+    invariant every name, value in state { fields.has(name) and numbers.is_exact(value) }
+
     name = reader.word("field=value").text
     if not reader.eat("=") {
       fail line.mistake("expected field=value, but found `{name}`")
@@ -148,7 +150,10 @@ fn value_of(word: Word) -> Value {
   if word.is_keyword("true") { return :bool(true) }
   if word.is_keyword("false") { return :bool(false) }
   if word.text.to_int() is some(number) { return :int(number) }
-  if decimal.Unbounded.read(word.text) is some(number) { return :decimal(number) }
+  if decimal.Unbounded.read(word.text) is some(number) and numbers.is_within_limit(number) {
+    return :decimal(number)
+  }
+
   if time.Date.parse(word.text) is some(date) { return :date(date) }
   if moment_of(word.text) is some(moment) { return :time(moment) }
   :text(word.text)
@@ -171,10 +176,6 @@ fn moment_of(word: Str) -> Moment? {
 // a reading.
 spec fn is_recorded_with(fields: Set<Text>, wake: Wake) -> Bool {
   every name, value in wake.state {
-    fields.has(name) and match value {
-      :null => false
-      :decimal(number) => numbers.is_within_limit(number)
-      else => true
-    }
+    fields.has(name) and value is not :null and numbers.is_exact(value)
   }
 }
