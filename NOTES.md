@@ -1,11 +1,5 @@
 # Notes
 
-## Open question
-Should `--against` ignore spacing and letter case even where they change what a condition means? It
-was asked to ignore both, with no exception. But going from `lid = "closed"` to `lid = "Closed"` can
-change a verdict, and no removed or added rule would then explain it, which breaks rule 11. So such
-a change still makes a different rule, even on a trace that has no wake to tell the two apart.
-
 ## Rules that must always hold
 1. Every wake gets exactly one verdict, and the blocked list has exactly the wakes that were denied.
 2. Only the most specific matching rules decide a wake, wherever they stand in the file. A rule's
