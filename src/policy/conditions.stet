@@ -1,4 +1,4 @@
-// Prepares a condition that `filters` has parsed for use in a rule.
+// Checks, compares and answers the conditions that `filters` has parsed.
 import filters { Filter, Operand, Record, Value }
 import syntax/numbers
 
@@ -90,6 +90,31 @@ fn is_same_operand(first: Operand, second: Operand) -> Bool {
     (:value(value), :value(other)) => value.is_same_as(other)
     else => false
   }
+}
+
+// Returns none if the answer depends on values that can't be compared. `filters` answers each
+// comparison, but they're joined here, since a proof can't follow it through groups of any depth.
+internal fn answer(condition: Filter, state: Record) -> Bool? {
+  claim result == meaning(condition, state)
+
+  (parts, sought, if_found) = match condition {
+    :all_of(parts) => (parts[..], false, false)
+    :any_of(parts) => (parts[..], true, true)
+    :none_of(parts) => (parts[..], true, false)
+    else => return condition.matches(state)
+  }
+
+  var is_known = true
+  for at, part in parts {
+    invariant every done in 0..at { meaning(parts[done], state) != some(sought) }
+    invariant is_known == every done in 0..at { meaning(parts[done], state) is not none }
+
+    found = answer(part, state)
+    if found == sought { return if_found }
+    if found is none { is_known = false }
+  }
+
+  if is_known { not if_found } else { none }
 }
 
 // Returns the fields in the order that they're first named. Returns none if the condition reaches
@@ -188,6 +213,24 @@ fn is_clock_time(text: Str) -> Bool {
 // The rest of this file is for claims. It shares none of the code above, except for the test of a
 // single value.
 
+// The condition's answer. One part can settle a group even if the others have no answer.
+internal spec fn meaning(condition: Filter, state: Record) -> Bool? {
+  match condition {
+    :all_of(parts) if (any part in parts { meaning(part, state) == some(false) }) => false
+    :all_of(parts) if (every part in parts { meaning(part, state) == some(true) }) => true
+    :any_of(parts) if (any part in parts { meaning(part, state) == some(true) }) => true
+    :any_of(parts) if (every part in parts { meaning(part, state) == some(false) }) => false
+    :none_of(parts) if (any part in parts { meaning(part, state) == some(true) }) => false
+    :none_of(parts) if (every part in parts { meaning(part, state) == some(false) }) => true
+    :all_of(_) | :any_of(_) | :none_of(_) => none
+    else => filters.meaning(
+      condition,
+      name => if name.levels_up == 0 { state.get(name.text) } else { none },
+      (_, _) => none,
+    )
+  }
+}
+
 // Whether the condition names the field anywhere, even in a part that never affects its answer.
 internal spec fn names(condition: Filter, field: Text) -> Bool {
   match condition {
@@ -269,10 +312,18 @@ spec fn is_recased(first: Operand, second: Operand) -> Bool {
   }
 }
 
-// Loading a comparison in lower case never changes its answer.
+// The case of those texts never changes a condition's answer.
 pub proof fn recasing_keeps_the_answer(first: Filter, second: Filter, state: Record) {
-  require first is :compare(_, _, _), differs_only_in_case(first, second)
-  claim first.matches(state) == second.matches(state)
+  require differs_only_in_case(first, second)
+  claim meaning(first, state) == meaning(second, state)
+
+  if (first, second) is (:all_of(parts), :all_of(others))
+      | (:any_of(parts), :any_of(others))
+      | (:none_of(parts), :none_of(others)) {
+    prove every at in 0..parts.size { meaning(parts[at], state) == meaning(others[at], state) } by {
+      recasing_keeps_the_answer(parts[at], others[at], state)
+    }
+  }
 }
 
 spec fn is_field(operand: Operand, field: Text) -> Bool {

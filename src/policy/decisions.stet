@@ -24,14 +24,14 @@ pub fn fit(rule: Rule, wake: Wake) -> Fit {
   claim (result is :lacks_field) == any field in rule.fields { not wake.state.has(field) }
   claim (result is :matches) == applies(rule, wake)
   claim (result is :does_not_match)
-    == (has_fields(rule, wake) and rule.condition.matches(wake.state) == some(false))
+    == (has_fields(rule, wake) and conditions.meaning(rule.condition, wake.state) == some(false))
   claim (result is :cannot_compare)
-    == (has_fields(rule, wake) and rule.condition.matches(wake.state) is none)
+    == (has_fields(rule, wake) and conditions.meaning(rule.condition, wake.state) is none)
 
   // The condition alone would accept `a or b` without b, and then count b toward its specificity.
   if rule.fields.any(field => not wake.state.has(field)) { return :lacks_field }
 
-  is_true = rule.condition.matches(wake.state) else return :cannot_compare
+  is_true = conditions.answer(rule.condition, wake.state) else return :cannot_compare
   if is_true { :matches } else { :does_not_match }
 }
 
@@ -119,11 +119,11 @@ spec fn has_fields(rule: Rule, wake: Wake) -> Bool {
 }
 
 spec fn applies(rule: Rule, wake: Wake) -> Bool {
-  has_fields(rule, wake) and rule.condition.matches(wake.state) == some(true)
+  has_fields(rule, wake) and conditions.meaning(rule.condition, wake.state) == some(true)
 }
 
 pub spec fn is_undecided(rule: Rule, wake: Wake) -> Bool {
-  not has_fields(rule, wake) or rule.condition.matches(wake.state) is none
+  not has_fields(rule, wake) or conditions.meaning(rule.condition, wake.state) is none
 }
 
 pub spec fn shows_undecided(decision: Decision, rules: [Rule], wake: Wake) -> Bool {
