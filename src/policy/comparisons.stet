@@ -164,7 +164,8 @@ fn has_decided_as(audit: Audit, rule: Rule) -> Bool {
       }
     }
   } by {
-    decisions.alike_rules_act_alike(audit.rules[first], audit.rules[at], audit.wakes[wake_at])
+    decisions.alike_rules_act_alike(rule, audit.rules[first], audit.wakes[wake_at])
+    decisions.alike_rules_act_alike(rule, audit.rules[at], audit.wakes[wake_at])
   }
 
   audit.has_decided(first)

@@ -2,15 +2,9 @@
 import filters { Filter, Operand, Record, Value }
 import syntax/numbers
 
-internal fn prepare(written: Filter) -> Filter {
-  claim if not has_mixed_list(written) { differs_only_in_case(result, written) }
-
-  lower_caseless_texts(expand_mixed_lists(written))
-}
-
 // Turns `charge in (0, "empty")` into `charge = 0 or charge = "empty"`. `filters` gives up on a
 // list at the first value that it can't compare, so the list's order would change a verdict.
-fn expand_mixed_lists(condition: Filter) -> Filter {
+internal fn expand_mixed_lists(condition: Filter) -> Filter {
   claim every field: Text { names(result, field) == names(condition, field) }
   claim is_plain(result) == is_plain(condition)
   claim if not has_mixed_list(condition) { identical(result, condition) }
@@ -29,30 +23,10 @@ fn can_compare(left: Value, right: Value) -> Bool {
   Filter.compare(:value(left), :equal, :value(right)).matches(Record()) is not none
 }
 
-// Turns `power contains "BAT"` into `power contains "bat"`, and likewise for the other comparisons
-// that ignore case. Conditions that differ only in that way are then identical.
-fn lower_caseless_texts(condition: Filter) -> Filter {
-  claim every field: Text { names(result, field) == names(condition, field) }
-  claim is_plain(result) == is_plain(condition)
-  claim differs_only_in_case(result, condition)
-
-  match condition {
-    :all_of(parts) => :all_of(parts.map(lower_caseless_texts))
-    :any_of(parts) => :any_of(parts.map(lower_caseless_texts))
-    :none_of(parts) => :none_of(parts.map(lower_caseless_texts))
-    :compare(left, comparison, right) if comparison is :contains | :starts_with | :like =>
-      :compare(lower_text(left), comparison, lower_text(right))
-    else => condition
-  }
-}
-
-fn lower_text(operand: Operand) -> Operand {
-  if operand is :value(:text(text)) { :value(:text(text.lower_ascii())) } else { operand }
-}
-
-// Like `==`, which the prover can't follow on values that may hold a float.
-internal fn are_identical(first: Filter, second: Filter) -> Bool {
-  claim result == identical(first, second)
+// Whether the two are identical, except that `power contains "BAT"` is `power contains "bat"`, and
+// likewise for the other comparisons that ignore case.
+internal fn are_same(first: Filter, second: Filter) -> Bool {
+  claim result == differs_only_in_case(first, second)
 
   match (first, second) {
     (:all_of(parts), :all_of(others))
@@ -60,15 +34,17 @@ internal fn are_identical(first: Filter, second: Filter) -> Bool {
         | (:none_of(parts), :none_of(others)) => {
       if parts.size != others.size { return false }
       for at, part in parts {
-        if not are_identical(part, others[at]) { return false }
+        if not are_same(part, others[at]) { return false }
       }
 
       true
     }
-    (:compare(left, comparison, right), :compare(other_left, other_comparison, other_right)) =>
+    (:compare(left, comparison, right), :compare(other_left, other_comparison, other_right)) => {
+      ignores_case = comparison is :contains | :starts_with | :like
       comparison == other_comparison
-        and is_same_operand(left, other_left)
-        and is_same_operand(right, other_right)
+        and is_same_operand(left, other_left, ignores_case)
+        and is_same_operand(right, other_right, ignores_case)
+    }
     (:one_of(operand, values), :one_of(other, others)) => {
       if values.size != others.size { return false }
       for at, value in values {
@@ -79,14 +55,15 @@ internal fn are_identical(first: Filter, second: Filter) -> Bool {
     }
     (:is_null(operand), :is_null(other)) => is_same_operand(operand, other)
     (:exists(relation, inner), :exists(other, other_inner)) =>
-      relation == other and are_identical(inner, other_inner)
+      relation == other and are_same(inner, other_inner)
     else => false
   }
 }
 
-fn is_same_operand(first: Operand, second: Operand) -> Bool {
+fn is_same_operand(first: Operand, second: Operand, ignores_case: Bool = false) -> Bool {
   match (first, second) {
     (:field(name), :field(other)) => name == other
+    (:value(:text(text)), :value(:text(other))) if ignores_case => text.equals_no_case_ascii(other)
     (:value(value), :value(other)) => value.is_same_as(other)
     else => false
   }
@@ -278,7 +255,7 @@ spec fn has_order(operand: Operand) -> Bool {
 }
 
 // Whether some `in` list has two values that `filters` can't compare.
-spec fn has_mixed_list(condition: Filter) -> Bool {
+internal spec fn has_mixed_list(condition: Filter) -> Bool {
   match condition {
     :all_of(parts) | :any_of(parts) | :none_of(parts) => any part in parts { has_mixed_list(part) }
     :one_of(_, values) => any left in values {
@@ -291,7 +268,7 @@ spec fn has_mixed_list(condition: Filter) -> Bool {
 }
 
 // Whether the two are identical, except for the case of texts in comparisons that ignore it.
-spec fn differs_only_in_case(first: Filter, second: Filter) -> Bool {
+internal spec fn differs_only_in_case(first: Filter, second: Filter) -> Bool {
   match (first, second) {
     (:all_of(parts), :all_of(others))
       | (:any_of(parts), :any_of(others))
@@ -301,6 +278,8 @@ spec fn differs_only_in_case(first: Filter, second: Filter) -> Bool {
       if comparison is :contains | :starts_with | :like => comparison == other_comparison
         and is_recased(left, other_left)
         and is_recased(right, other_right)
+    (:exists(relation, inner), :exists(other, other_inner)) =>
+      relation == other and differs_only_in_case(inner, other_inner)
     else => identical(first, second)
   }
 }
@@ -323,6 +302,25 @@ pub proof fn recasing_keeps_the_answer(first: Filter, second: Filter, state: Rec
     prove every at in 0..parts.size { meaning(parts[at], state) == meaning(others[at], state) } by {
       recasing_keeps_the_answer(parts[at], others[at], state)
     }
+  }
+}
+
+// Nor does it change which fields the condition names.
+pub proof fn recasing_keeps_the_names(first: Filter, second: Filter, field: Text) {
+  require differs_only_in_case(first, second)
+  claim names(first, field) == names(second, field)
+
+  match (first, second) {
+    (:all_of(parts), :all_of(others))
+        | (:any_of(parts), :any_of(others))
+        | (:none_of(parts), :none_of(others)) => {
+      prove every at in 0..parts.size { names(parts[at], field) == names(others[at], field) } by {
+        recasing_keeps_the_names(parts[at], others[at], field)
+      }
+    }
+    (:exists(_, inner), :exists(_, other_inner)) =>
+      recasing_keeps_the_names(inner, other_inner, field)
+    else => {}
   }
 }
 

@@ -24,9 +24,6 @@ pub type Rule {
   claim every field: Text { @fields.has(field) == conditions.names(@condition, field) }
   claim conditions.is_plain(@condition)
 
-  // So two rules with one condition need the same fields, and are equally specific.
-  claim conditions.named_fields(@condition) is some(named) and identical(@fields, named)
-
 const arrow = "->"
 
 pub fn Rule.specificity(self) -> Size { @fields.size }
@@ -45,7 +42,7 @@ pub fn Rule.is_same_as(self, other: Rule) -> Bool {
   claim result == are_alike(self, other)
 
   if @wording != other.wording { return false }
-  conditions.are_identical(@condition, other.condition) and match (@sources, other.sources) {
+  conditions.are_same(@condition, other.condition) and match (@sources, other.sources) {
     (:any_source, :any_source) => true
     (:only(names), :only(other_names)) => Set.of(names) == Set.of(other_names)
     else => false
@@ -109,9 +106,16 @@ fn parse_rule(line: Line, declared: Set<Text>) -> Rule {
     find_arrow(line.text) is some(at)
       and result.wording == wording_of(with_plain_spaces(line.text[..at]))
       and filters.parse(with_plain_spaces(line.text[..at])) returns written
-      and identical(result.condition, conditions.prepare(written))
+      and identical(result.condition, conditions.expand_mixed_lists(written))
       and (every field: Text { result.fields.has(field) == conditions.names(written, field) })
       and result.sources == parse_sources(after_arrow(line, at))
+  }
+
+  // A condition with no mixed `in` list is loaded just as it was read.
+  claim if succeeds {
+    find_arrow(line.text) is some(at)
+      and filters.parse(with_plain_spaces(line.text[..at])) returns written
+      and (conditions.has_mixed_list(written) or identical(result.condition, written))
   }
 
   at = find_arrow(line.text) else fail line.mistake(
@@ -123,7 +127,7 @@ fn parse_rule(line: Line, declared: Set<Text>) -> Rule {
     fail line.mistake("in the condition, {e.public_message()}")
   }
 
-  condition = conditions.prepare(written)
+  condition = conditions.expand_mixed_lists(written)
   fields = conditions.named_fields(condition)
     else fail line.mistake("a condition can only name plain state fields, with no `.` or `^`")
   sources = parse_sources(after_arrow(line, at))
@@ -237,7 +241,7 @@ fn parse_sources(line: Line) -> Sources {
 // What it means for two rules to be the same.
 pub spec fn are_alike(first: Rule, second: Rule) -> Bool {
   first.wording == second.wording
-    and identical(first.condition, second.condition)
+    and conditions.differs_only_in_case(first.condition, second.condition)
     and (first.sources is :any_source) == (second.sources is :any_source)
     and every source: Text {
       is_named_in(first.sources, source) == is_named_in(second.sources, source)

@@ -37,10 +37,11 @@ test "an arrow inside quotes belongs to the condition" {
   expect rule_of("{condition} -> a->b").sources == :only(["a->b"])
 }
 
-test "the texts of a comparison that ignores case are kept in lower case, at any depth" {
+test "the texts of a comparison that ignores case are loaded as written, at any depth" {
   comparison = each("contains", "starts_with", "like", "not like")
   written = "not (lid or charge and power {comparison} 'BÄT' and 'AC' {comparison} power)"
-  expect rule_of("{written} -> any").condition == filters.parse(written.lower_ascii())
+  expect rule_of("{written} -> any").condition == filters.parse(written)
+  expect are_same("{written} -> any", "{written.lower_ascii()} -> any")
 }
 
 test "any other text keeps its case" {
