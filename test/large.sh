@@ -51,6 +51,16 @@ sed 's/ = /=/g; s/ and /  AND /; s/^true/TRUE/' rules > tidied
 "$PROGRAM" --against rules tidied trace > out
 test "$(grep -c '^[A-Z].*: 0$' out)" = 5
 
+# Half of these wakes have a time with no seconds, and the rest a serial number in its place.
+awk 'BEGIN {
+  print "fields at"
+  for (n = 0; n < 100000; n++) print n, "usb", (n % 2 ? "at=2027-01-06T23:41Z" : "at=" n + 1 "e1000000000")
+}' > stamped
+printf 'true -> any\n' > open
+printf 'true -> any\n\fat >\v2027-01-06 -> usb\n' > dated
+"$PROGRAM" --against open dated stamped > out
+grep -qx '    decided 50,000 wakes, of which 0 changed verdict; undecided for 50,000 wakes' out
+
 # Damage at the very end stops the whole report, even through a pipe.
 expect_refused() {
   code=0
