@@ -69,7 +69,8 @@ state, as in [examples/night.trace](examples/night.trace):
 A value is a number, `true`, `false`, a date or an RFC 3339 time if it looks like one, and otherwise
 a text. Quote a text that has spaces, commas, quotes or `=`, or that looks like one of the others.
 Any word that's a time in a condition is that same time here. In a trace, though not in a condition,
-a time may also leave out its seconds, as in `at=2027-01-06T23:41Z`. It still needs its `Z` or offset.
+a time may also leave out its seconds, as in `at=2027-01-06T23:41Z`, and they're then 00. It still
+needs its `Z` or offset.
 
 The trace's last line needs a line ending, even if it's a comment, since a recorder that died may
 have cut it short. A trace is refused if it has no LF, or if anything but spaces follows its last
@@ -147,8 +148,8 @@ seconds for two files of 20,000.
 ## What's proved
 The proofs cover what the program works out: which files it accepts, and the verdicts, lists and
 counts. They don't rule out a crash. Three jobs that they all rest on are only tested: reading the
-words of a line, saying whether a condition is true, and printing the answers. The next section has
-the details.
+words of a line, saying whether a single comparison is true, and printing the answers. The next
+section has the details.
 
 Reading the files:
 - No rule or wake is skipped or made up. Each line that isn't blank, a comment or the trace's
@@ -158,13 +159,13 @@ Reading the files:
 - If a good trace is cut at any byte, what's left is refused, or each wake that's left keeps its
   verdict. The wakes after the cut may be lost with no warning. This doesn't cover a trace that was
   written to again after the cut, where a broken line can pass as whole.
-- A rule is accepted exactly when it has an arrow, its condition and its sources can be read, and it
-  names only declared fields, with no `.` or `^`.
+- A rule is accepted exactly when it has an arrow, its condition and its sources can be read, it
+  names only declared fields, with no `.` or `^`, it orders no text but a clock time, and it has no
+  number past the limit. Telling a clock time or such a number from any other is only tested.
 - A rule's fields, which give its specificity, are exactly those that its condition names.
-- Loading a rule leaves its condition as it was read, with two exceptions. An `in` list of mixed
-  types is rewritten. The texts of `contains`, `starts_with` and `like` are put in lower case, which
-  leaves each such comparison's answer the same.
-- A wake's state has only declared fields, and no nulls.
+- A condition with no `in` list of mixed types is loaded just as it was read. Before it's read,
+  nothing in it changes but vertical tabs and form feeds, which may become spaces.
+- A wake's state has only declared fields, no nulls, and no number past the limit.
 - A file's contents are only refused for a line that can't be read, or for a trace with no
   declaration. The line that's blamed is the first that's damaged or is a comment line that runs
   into another. If there's none, it's the first with any other mistake.
@@ -178,6 +179,8 @@ Deciding, for any rules and wakes:
   put down to "no rule matches" exactly when none does.
 - A rule is undecided for a wake that lacks one of its fields, and never matches it. Otherwise it
   matches if its condition is true, doesn't if it's false, and is undecided if it has no answer.
+- A condition's answer follows from those of its comparisons. One false part makes an `and` false,
+  and one true part makes an `or` true. Otherwise, if a part has no answer, nor does the whole.
 - A rule is flagged, once, exactly when it decided no wake.
 
 Comparing, for any two lists of rules and any wakes:
@@ -189,8 +192,8 @@ Comparing, for any two lists of rules and any wakes:
 - Two rules that count as the same match the same wakes, are equally specific, and allow the same
   sources.
 - A rule is removed or added exactly when the other file has none that counts as the same. Each copy
-  is listed once, in order, with the number of wakes that it decided, and how many of those changed
-  verdict.
+  is listed once, in order, with the number of wakes that it decided, how many of those changed
+  verdict, and the number that it's undecided for in its own file's audit.
 - A kept rule is listed as no longer deciding a wake exactly when it decided one before and decides
   none after. Each is listed once, in order.
 
@@ -205,15 +208,18 @@ The command:
 - Reading the words of a line: the declared fields, a wake's source and values, and a rule's
   condition and sources. That includes accepting every line that's well formed, and finding the
   right arrow in a line that has a `'`, a backtick or a backslash.
+- That a number, date or time means the same in a trace as in a condition, that a trace's time can
+  leave out its seconds, and that different numbers are never equal.
+- That the vertical tabs and form feeds which become spaces are those outside quotes and backticks.
 - Noticing that a comment runs into another line, as in a file whose lines end in CR.
-- Whether a condition is true of a wake, which Stet's `filters` library works out. That includes
-  that a whole condition keeps its meaning through the two changes that loading makes.
+- Whether a single comparison is true of a wake, which Stet's `filters` library works out, and that
+  an `in` list of mixed types keeps its meaning when it's rewritten.
 - Which ways of writing a condition count as the same. So it's only tested that tidying a file shows
   no rule as removed or added, and that extra parentheses or another kind of quote mark do.
 - The order of sources that have equally many changed verdicts.
 - Reading the command line, and which of its files is taken as the old one.
 - The text of both reports and of errors, and the exit codes. That includes printing each verdict,
-  list and count in its place, and the counts in "matched 0 wakes; undecided for 1 wake".
+  list and count in its place, and the count in "matched 0 wakes".
 
 Beside the examples, the tests compare the whole report, or the refusal, with a plain model. Its
 generated files have numbers, texts, dates, times, nulls, lists, every comparison, values of
