@@ -74,6 +74,7 @@ fn is_same_operand(first: Operand, second: Operand, ignores_case: Bool = false) 
 internal fn answer(condition: Filter, state: Record) -> Bool? {
   claim result == meaning(condition, state)
 
+  // One part whose answer is `sought` settles the group as `if_found`.
   (parts, sought, if_found) = match condition {
     :all_of(parts) => (parts[..], false, false)
     :any_of(parts) => (parts[..], true, true)
