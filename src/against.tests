@@ -736,3 +736,61 @@ test "the option is refused if it's given twice, or without a file" with scenari
     expect result.exit_code == 2 and result.stdout == "" and result.stderr != ""
   })
 }
+
+test "a caseless text can change its case and be kept, but not its spacing" with scenarios {
+  old_rules = """
+    power contains "bat" -> alarm
+    lid = "closed" -> alarm
+    dock like "usb %" -> any
+
+    """
+  new_rules = """
+    power CONTAINS "BAT" -> alarm
+    lid = "Closed" -> alarm
+    dock like "usb%" -> any
+
+    """
+  wakes = """
+    fields lid, power, dock
+    23:41 alarm lid=closed power=ac dock=no
+    01:17 alarm lid=open power=Battery dock=no
+    08:00 usb lid=open power=ac dock=usb-c
+    09:00 usb lid=open power=ac
+
+    """
+  stdout = """
+    Compared: 4 wakes, blocked 2 before and 2 after
+      alarm: 2 wakes, blocked 0 before and 1 after
+      usb: 2 wakes, blocked 2 before and 1 after
+
+    Newly blocked: 1
+      trace line 2: 23:41 alarm lid=closed power=ac dock=no
+        before:
+          by rule line 2: lid = "closed" -> alarm
+        after:
+          no rule matches
+
+    Newly allowed: 1
+      trace line 4: 08:00 usb lid=open power=ac dock=usb-c
+        before:
+          no rule matches
+        after:
+          by rule line 3: dock like "usb%" -> any
+
+    Rules removed: 2
+      rule line 2: lid = "closed" -> alarm
+        decided 1 wake, of which 1 changed verdict
+      rule line 3: dock like "usb %" -> any
+        matched 0 wakes; undecided for 1 wake
+
+    Rules added: 2
+      rule line 2: lid = "Closed" -> alarm
+        matched 0 wakes
+      rule line 3: dock like "usb%" -> any
+        decided 1 wake, of which 1 changed verdict; undecided for 1 wake
+
+    Kept rules that no longer decide a wake: 0
+
+    """
+  expect_result(old_rules, new_rules, wakes, CommandResult { exit_code: 1, stdout })
+}
