@@ -1,3 +1,5 @@
+import filters { Value }
+
 const state: Record = Map.of_pairs([("yes", Value.bool(true)), ("no", Value.bool(false))])
 
 type Tree = yes | no | unknown | all_of(Trees) | any_of(Trees) | none_of(Trees)

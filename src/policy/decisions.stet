@@ -6,6 +6,8 @@ part edit_lemmas
 import traces { Wake }
 import ./conditions
 import ./policy { Rule }
+import ./sameness
+import ./state_fields
 
 // How a rule's condition stands to a wake's state. The last two leave it undecided.
 pub type Fit = matches | does_not_match | lacks_field | cannot_compare
@@ -63,7 +65,7 @@ pub fn decide(rules: [Rule], wake: Wake) -> Decision {
   // A reading that the recorder didn't get never decides a wake.
   claim every at in result.deciders {
     every field: Text {
-      if conditions.names(rules[at].condition, field) { wake.state.has(field) }
+      if state_fields.names(rules[at].condition, field) { wake.state.has(field) }
     }
   }
 

@@ -80,9 +80,9 @@ pub proof fn alike_rules_act_alike(first: Rule, second: Rule, wake: Wake) {
   require policy.are_alike(first, second)
   claim act_alike(first, second, wake)
 
-  conditions.recasing_keeps_the_answer(first.condition, second.condition, wake.state)
+  sameness.recasing_keeps_the_answer(first.condition, second.condition, wake.state)
   prove every field: Text { first.fields.has(field) == second.fields.has(field) } by {
-    conditions.recasing_keeps_the_names(first.condition, second.condition, field)
+    sameness.recasing_keeps_the_names(first.condition, second.condition, field)
   }
 
   prove first.fields == second.fields

@@ -6,7 +6,10 @@ pub module
 import filters { Filter }
 import syntax { Line, Mistake }
 import syntax/numbers
-import ./conditions
+import ./flaws
+import ./mixed_lists
+import ./sameness
+import ./state_fields
 
 pub type Sources = any_source | only(List<Text>)
 
@@ -21,8 +24,8 @@ pub type Rule {
   pub readonly sources: Sources,
 }
   // Specificity, lacking fields and the refusal of an undeclared one all rest on this.
-  claim every field: Text { @fields.has(field) == conditions.names(@condition, field) }
-  claim conditions.is_plain(@condition)
+  claim every field: Text { @fields.has(field) == state_fields.names(@condition, field) }
+  claim state_fields.is_plain(@condition)
 
 const arrow = "->"
 
@@ -42,7 +45,7 @@ pub fn Rule.is_same_as(self, other: Rule) -> Bool {
   claim result == are_alike(self, other)
 
   if @wording != other.wording { return false }
-  conditions.are_same(@condition, other.condition) and match (@sources, other.sources) {
+  sameness.are_same(@condition, other.condition) and match (@sources, other.sources) {
     (:any_source, :any_source) => true
     (:only(names), :only(other_names)) => Set.of(names) == Set.of(other_names)
     else => false
@@ -94,10 +97,10 @@ fn parse_rule(line: Line, declared: Set<Text>) -> Rule {
   claim succeeds
     == (find_arrow(line.text) is some(at)
       and filters.parse(with_plain_spaces(line.text[..at])) returns written
-      and conditions.is_plain(written)
-      and conditions.is_flawless(written)
+      and state_fields.is_plain(written)
+      and flaws.is_flawless(written)
       and (every field: Text {
-        if conditions.names(written, field) { declared.has(field) }
+        if state_fields.names(written, field) { declared.has(field) }
       })
       and parse_sources(after_arrow(line, at)) succeeds)
 
@@ -106,8 +109,10 @@ fn parse_rule(line: Line, declared: Set<Text>) -> Rule {
     find_arrow(line.text) is some(at)
       and result.wording == wording_of(with_plain_spaces(line.text[..at]))
       and filters.parse(with_plain_spaces(line.text[..at])) returns written
-      and identical(result.condition, conditions.expand_mixed_lists(written))
-      and (every field: Text { result.fields.has(field) == conditions.names(written, field) })
+      and identical(result.condition, mixed_lists.expand(written))
+      and (every field: Text {
+        result.fields.has(field) == state_fields.names(written, field)
+      })
       and result.sources == parse_sources(after_arrow(line, at))
   }
 
@@ -115,7 +120,7 @@ fn parse_rule(line: Line, declared: Set<Text>) -> Rule {
   claim if succeeds {
     find_arrow(line.text) is some(at)
       and filters.parse(with_plain_spaces(line.text[..at])) returns written
-      and (conditions.has_mixed_list(written) or identical(result.condition, written))
+      and (mixed_lists.has_mixed_list(written) or identical(result.condition, written))
   }
 
   at = find_arrow(line.text) else fail line.mistake(
@@ -127,15 +132,15 @@ fn parse_rule(line: Line, declared: Set<Text>) -> Rule {
     fail line.mistake("in the condition, {e.public_message()}")
   }
 
-  condition = conditions.expand_mixed_lists(written)
-  fields = conditions.named_fields(condition)
+  condition = mixed_lists.expand(written)
+  fields = state_fields.named_by(condition)
     else fail line.mistake("a condition can only name plain state fields, with no `.` or `^`")
   sources = parse_sources(after_arrow(line, at))
   for field in fields {
     if not declared.has(field) { fail line.mistake(undeclared_message(field, declared)) }
   }
 
-  if conditions.first_flaw(written) is some(flaw) { fail line.mistake(flaw_message(flaw)) }
+  if flaws.first_flaw(written) is some(flaw) { fail line.mistake(flaw_message(flaw)) }
 
   wording = wording_of(condition_text)
   Rule { line: line.number, text: line.text.trim(), wording, condition, fields, sources }
@@ -152,7 +157,7 @@ fn undeclared_message(field: Str, declared: Set<Text>) -> Text {
   "`{field}` isn't one of the trace's fields ({names}). If it's a value, put it in quotes"
 }
 
-fn flaw_message(flaw: conditions.Flaw) -> Text {
+fn flaw_message(flaw: flaws.Flaw) -> Text {
   match flaw {
     :ordered_text(text) => "amounts have to be recorded as numbers. "
       + "The text `{text}` can't be ordered, since it isn't a clock time such as 22:00"
@@ -241,7 +246,7 @@ fn parse_sources(line: Line) -> Sources {
 // What it means for two rules to be the same.
 pub spec fn are_alike(first: Rule, second: Rule) -> Bool {
   first.wording == second.wording
-    and conditions.differs_only_in_case(first.condition, second.condition)
+    and sameness.differs_only_in_case(first.condition, second.condition)
     and (first.sources is :any_source) == (second.sources is :any_source)
     and every source: Text {
       is_named_in(first.sources, source) == is_named_in(second.sources, source)
