@@ -64,24 +64,24 @@ fn is_clock_time(text: Str) -> Bool {
 internal spec fn is_flawless(condition: Filter) -> Bool {
   match condition {
     :all_of(parts) | :any_of(parts) | :none_of(parts) => every part in parts { is_flawless(part) }
-    :compare(left, comparison, right) => is_exact_operand(left)
-      and is_exact_operand(right)
+    :compare(left, comparison, right) => not is_number_past_limit(left)
+      and not is_number_past_limit(right)
       and if comparison is :less | :at_most | :greater | :at_least {
-        has_order(left) and has_order(right)
+        not is_unorderable_text(left) and not is_unorderable_text(right)
       } else {
         true
       }
-    :one_of(operand, values) => is_exact_operand(operand)
-      and every value in values { numbers.is_exact(value) }
-    :is_null(operand) => is_exact_operand(operand)
+    :one_of(operand, values) => not is_number_past_limit(operand)
+      and every value in values { not numbers.is_past_limit(value) }
+    :is_null(operand) => not is_number_past_limit(operand)
     :exists(_, inner) => is_flawless(inner)
   }
 }
 
-spec fn is_exact_operand(operand: Operand) -> Bool {
-  if operand is :value(value) { numbers.is_exact(value) } else { true }
+spec fn is_number_past_limit(operand: Operand) -> Bool {
+  operand is :value(value) and numbers.is_past_limit(value)
 }
 
-spec fn has_order(operand: Operand) -> Bool {
-  if operand is :value(:text(text)) { is_clock_time(text) } else { true }
+spec fn is_unorderable_text(operand: Operand) -> Bool {
+  operand is :value(:text(text)) and not is_clock_time(text)
 }

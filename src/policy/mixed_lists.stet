@@ -1,12 +1,12 @@
 // Rewrites the `in` lists whose values have different types.
 import filters { Filter, Record, Value }
-import ./state_fields { is_plain, names }
+import ./state_fields { stays_in_state, names }
 
 // Turns `charge in (0, "empty")` into `charge = 0 or charge = "empty"`. `filters` gives up on a
 // list at the first value that it can't compare, so the list's order would change a verdict.
 internal fn expand(condition: Filter) -> Filter {
   claim every field: Text { names(result, field) == names(condition, field) }
-  claim is_plain(result) == is_plain(condition)
+  claim stays_in_state(result) == stays_in_state(condition)
   claim if not has_mixed_list(condition) { identical(result, condition) }
 
   match condition {

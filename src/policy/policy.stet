@@ -25,7 +25,7 @@ pub type Rule {
 }
   // Specificity, lacking fields and the refusal of an undeclared one all rest on this.
   claim every field: Text { @fields.has(field) == state_fields.names(@condition, field) }
-  claim state_fields.is_plain(@condition)
+  claim state_fields.stays_in_state(@condition)
 
 const arrow = "->"
 
@@ -54,7 +54,7 @@ pub fn Rule.is_same_as(self, other: Rule) -> Bool {
 
 // Reads a rule file for a trace that has the `declared` fields.
 pub fn parse(file: [u8], declared: Set<Text>) -> List<Rule> fails Mistake {
-  claim if succeeds { syntax.is_plain_text(file) }
+  claim if succeeds { syntax.is_clean_utf8(file) }
 
   // No rule that names an undeclared field is ever loaded.
   claim if succeeds {
@@ -82,7 +82,7 @@ pub fn parse(file: [u8], declared: Set<Text>) -> List<Rule> fails Mistake {
     }
   }
 
-  proof syntax.accepted_file_is_plain_text(file, :optional)
+  proof syntax.accepted_file_is_clean(file, :optional)
   syntax.lines(file, :optional).map(line => parse_rule(line, declared))
 }
 
@@ -96,8 +96,8 @@ fn parse_rule(line: Line, declared: Set<Text>) -> Rule {
   // fields, and has only values that it can compare rightly.
   claim succeeds
     == (find_arrow(line.text) is some(at)
-      and filters.parse(with_plain_spaces(line.text[..at])) returns written
-      and state_fields.is_plain(written)
+      and filters.parse(with_vt_and_ff_as_spaces(line.text[..at])) returns written
+      and state_fields.stays_in_state(written)
       and flaws.is_flawless(written)
       and (every field: Text {
         if state_fields.names(written, field) { declared.has(field) }
@@ -107,8 +107,8 @@ fn parse_rule(line: Line, declared: Set<Text>) -> Rule {
   // The rule is made of those halves.
   claim if succeeds {
     find_arrow(line.text) is some(at)
-      and result.wording == wording_of(with_plain_spaces(line.text[..at]))
-      and filters.parse(with_plain_spaces(line.text[..at])) returns written
+      and result.wording == wording_of(with_vt_and_ff_as_spaces(line.text[..at]))
+      and filters.parse(with_vt_and_ff_as_spaces(line.text[..at])) returns written
       and identical(result.condition, mixed_lists.expand(written))
       and (every field: Text {
         result.fields.has(field) == state_fields.names(written, field)
@@ -119,7 +119,7 @@ fn parse_rule(line: Line, declared: Set<Text>) -> Rule {
   // A condition with no mixed `in` list is loaded just as it was read.
   claim if succeeds {
     find_arrow(line.text) is some(at)
-      and filters.parse(with_plain_spaces(line.text[..at])) returns written
+      and filters.parse(with_vt_and_ff_as_spaces(line.text[..at])) returns written
       and (mixed_lists.has_mixed_list(written) or identical(result.condition, written))
   }
 
@@ -127,7 +127,7 @@ fn parse_rule(line: Line, declared: Set<Text>) -> Rule {
     "expected `condition {arrow} sources`, with the arrow outside any quotes"
   )
 
-  condition_text = with_plain_spaces(line.text[..at])
+  condition_text = with_vt_and_ff_as_spaces(line.text[..at])
   written = filters.parse(condition_text) catch e {
     fail line.mistake("in the condition, {e.public_message()}")
   }
@@ -181,7 +181,7 @@ fn Quoting.step_over(edit self, byte: u8) {
 }
 
 // Puts a space for each vertical tab and form feed outside quotes, since `filters` refuses those.
-fn with_plain_spaces(condition: Str) -> Text {
+fn with_vt_and_ff_as_spaces(condition: Str) -> Text {
   // Nothing else changes, so a mistake is still blamed on the right byte.
   claim result.size == condition.size
   claim every at, byte in condition.bytes {

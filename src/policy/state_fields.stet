@@ -4,7 +4,7 @@ import filters { Filter, Operand }
 // Returns the fields in the order that they're first named. Returns none if the condition reaches
 // for a related row, which a wake's state never has.
 internal fn named_by(condition: Filter) -> Set<Text>? {
-  claim (result is not none) == is_plain(condition)
+  claim (result is not none) == stays_in_state(condition)
   claim if result is some(fields) {
     every field: Text { fields.has(field) == names(condition, field) }
   }
@@ -13,7 +13,7 @@ internal fn named_by(condition: Filter) -> Set<Text>? {
     :all_of(parts) | :any_of(parts) | :none_of(parts) => {
       var fields = Set<Text>()
       for at, part in parts {
-        invariant every done in 0..at { is_plain(parts[done]) }
+        invariant every done in 0..at { stays_in_state(parts[done]) }
         invariant every field: Text {
           fields.has(field) == any done in 0..at { names(parts[done], field) }
         }
@@ -56,13 +56,15 @@ spec fn is_field(operand: Operand, field: Text) -> Bool {
 }
 
 // Whether the condition is only about the wake's own state, with no `.` or `^`.
-internal spec fn is_plain(condition: Filter) -> Bool {
+internal spec fn stays_in_state(condition: Filter) -> Bool {
   match condition {
-    :all_of(parts) | :any_of(parts) | :none_of(parts) => every part in parts { is_plain(part) }
-    :compare(left, _, right) => not steps_out(left) and not steps_out(right)
-    :one_of(operand, _) | :is_null(operand) => not steps_out(operand)
+    :all_of(parts) | :any_of(parts) | :none_of(parts) => every part in parts {
+      stays_in_state(part)
+    }
+    :compare(left, _, right) => not leaves_state(left) and not leaves_state(right)
+    :one_of(operand, _) | :is_null(operand) => not leaves_state(operand)
     :exists(_, _) => false
   }
 }
 
-spec fn steps_out(operand: Operand) -> Bool { operand is :field(name) and name.levels_up > 0 }
+spec fn leaves_state(operand: Operand) -> Bool { operand is :field(name) and name.levels_up > 0 }

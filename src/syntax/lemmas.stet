@@ -1,44 +1,44 @@
 // Proofs that go from a file's lines to the whole file. None of this runs.
 part of syntax
 
-pub proof fn accepted_file_is_plain_text(file: [u8], last_ending: LastEnding) {
-  claim if lines(file, last_ending) succeeds { is_plain_text(file) }
+pub proof fn accepted_file_is_clean(file: [u8], last_ending: LastEnding) {
+  claim if lines(file, last_ending) succeeds { is_clean_utf8(file) }
 
   if lines(file, last_ending) succeeds {
     spec all = all_lines(file)
     prove every at in 0..all.size { not is_unreadable(all, at, last_ending) }
-    prove every line in all { is_plain_text(line) }
+    prove every line in all { is_clean_utf8(line) }
     if file.starts_with([0xef, 0xbb, 0xbf]) {
-      plain_lines(file[3..])
-      prove is_plain_text([0xef, 0xbb, 0xbf])
-      plain_join([0xef, 0xbb, 0xbf], file[3..])
+      clean_lines(file[3..])
+      prove is_clean_utf8([0xef, 0xbb, 0xbf])
+      clean_join([0xef, 0xbb, 0xbf], file[3..])
       prove file == [0xef, 0xbb, 0xbf] + file[3..]
     } else {
-      plain_lines(file)
+      clean_lines(file)
     }
   }
 }
 
-proof fn plain_lines(bytes: [u8]) {
-  require every line in bytes.parts('\n') { is_plain_text(line) }
+proof fn clean_lines(bytes: [u8]) {
+  require every line in bytes.parts('\n') { is_clean_utf8(line) }
   decreases bytes.size
-  claim is_plain_text(bytes)
+  claim is_clean_utf8(bytes)
 
   spec end = bytes.find_or_end('\n')
   prove bytes.parts('\n')[0] == bytes[..end]
   if end < bytes.size {
     prove bytes.parts('\n') == [bytes[..end]] + bytes[end + 1..].parts('\n')
-    plain_lines(bytes[end + 1..])
-    prove is_plain_text(['\n'])
-    plain_join(bytes[..end], ['\n'])
-    plain_join(bytes[..end] + ['\n'], bytes[end + 1..])
+    clean_lines(bytes[end + 1..])
+    prove is_clean_utf8(['\n'])
+    clean_join(bytes[..end], ['\n'])
+    clean_join(bytes[..end] + ['\n'], bytes[end + 1..])
     prove bytes == bytes[..end] + ['\n'] + bytes[end + 1..]
   }
 }
 
-proof fn plain_join(first: [u8], second: [u8]) {
-  require is_plain_text(first), is_plain_text(second)
-  claim is_plain_text(first + second)
+proof fn clean_join(first: [u8], second: [u8]) {
+  require is_clean_utf8(first), is_clean_utf8(second)
+  claim is_clean_utf8(first + second)
 
   utf8_join(first, second)
   utf8_chars_join(first, second)

@@ -19,7 +19,7 @@ pub fn is_within_limit(number: Unbounded) -> Bool {
 
 fn number_of(text: Str) -> Unbounded { Unbounded.read(text) else panic("a limit is a number") }
 
-// Whether the value is anything but a number past the limit. This is for claims.
-pub spec fn is_exact(value: Value) -> Bool {
-  if value is :decimal(number) { is_within_limit(number) } else { true }
+// This is for claims. It's false of any value that isn't a number.
+pub spec fn is_past_limit(value: Value) -> Bool {
+  value is :decimal(number) and not is_within_limit(number)
 }

@@ -195,13 +195,13 @@ spec fn all_lines(file: [u8]) -> List<List<u8>> {
   (if file.starts_with([0xef, 0xbb, 0xbf]) { file[3..] } else { file }).parts('\n')
 }
 
-// Whether the line isn't plain text, lacks an ending that it needs, or is a comment that hides
+// Whether the line isn't clean UTF-8, lacks an ending that it needs, or is a comment that hides
 // another line.
 spec fn is_unreadable(all: [List<u8>], at: Int, last_ending: LastEnding) -> Bool {
   require 0 <= at < all.size
 
   text = all[at].utf8() else return true
-  not is_plain_text(all[at])
+  not is_clean_utf8(all[at])
     or (last_ending is :required and at == all.size - 1 and (all.size == 1 or not text.is_blank()))
     or (not says_something(all[at]) and hides_a_line(text.cut('#').1 else ""))
 }
@@ -218,7 +218,7 @@ spec fn is_line_of(all: [List<u8>], line: Line) -> Bool {
 }
 
 // Whether it's all UTF-8, and has no control characters but tab, LF, VT, FF, CR and U+0085.
-pub spec fn is_plain_text(bytes: [u8]) -> Bool {
+pub spec fn is_clean_utf8(bytes: [u8]) -> Bool {
   is_utf8(bytes) and every code in utf8_chars(bytes) {
     9 <= code <= 13 or 0x20 <= code <= 0x7e or code == 0x85 or code >= 0xa0
   }

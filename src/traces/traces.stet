@@ -19,7 +19,7 @@ const expected_declaration =
   "expected the trace to begin with its fields, as in `fields lid, power`"
 
 pub fn parse(file: [u8]) -> Trace fails Mistake {
-  claim if succeeds { syntax.is_plain_text(file) }
+  claim if succeeds { syntax.is_clean_utf8(file) }
 
   // No trace is accepted unless it has an LF, with only spaces after the last one.
   claim if succeeds {
@@ -67,7 +67,7 @@ pub fn parse(file: [u8]) -> Trace fails Mistake {
     }
   }
 
-  proof syntax.accepted_file_is_plain_text(file, :required)
+  proof syntax.accepted_file_is_clean(file, :required)
   proof syntax.accepted_file_is_ended(file)
   lines = syntax.lines(file, :required)
   declaration = lines.first() else fail Mistake { line: 1, message: expected_declaration }
@@ -125,7 +125,7 @@ fn parse_wake(line: Line, fields: Set<Text>) -> Wake {
   }
 
   while not reader.is_done() {
-    invariant every name, value in state { fields.has(name) and numbers.is_exact(value) }
+    invariant every name, value in state { fields.has(name) and not numbers.is_past_limit(value) }
 
     name = reader.word("field=value").text
     if not reader.eat("=") {
@@ -176,6 +176,6 @@ fn moment_of(word: Str) -> Moment? {
 // a reading.
 spec fn is_recorded_with(fields: Set<Text>, wake: Wake) -> Bool {
   every name, value in wake.state {
-    fields.has(name) and value is not :null and numbers.is_exact(value)
+    fields.has(name) and value is not :null and not numbers.is_past_limit(value)
   }
 }
