@@ -3,6 +3,7 @@ import filters
 import policy
 import syntax
 import traces
+import policy/sameness
 
 // Every character that a blank line may hold.
 fn all_spaces() -> List<Char> {
@@ -55,7 +56,7 @@ test "any ASCII space separates a condition's words, and is kept in quotes and b
 
   rules = policy.parse("{plain}-> any\n{spaced}-> any".bytes, declared)
   expect rules[1].condition == filters.parse(plain)
-  expect rules[1].is_same_as(rules[0]) == (space != '\r' or pattern == "_true_")
+  expect sameness.are_same(rules[1], rules[0]) == (space != '\r' or pattern == "_true_")
 }
 
 // All that Unicode counts as ending a line, and the doubled endings of a serial console's log.

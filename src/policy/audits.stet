@@ -82,3 +82,8 @@ pub fn Audit.undecided_count(self, rule_at: Size) -> Int {
 internal fn Audit.has_decided(self, rule_at: Size) -> Bool {
   @decisions.any(decision => decision.deciders.has(rule_at))
 }
+
+// The spec of `has_decided`.
+internal spec fn decides_any(audit: Audit, rule_at: Size) -> Bool {
+  any decision in audit.decisions { decision.deciders.has(rule_at) }
+}

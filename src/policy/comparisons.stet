@@ -1,10 +1,13 @@
 // Compares the audits of one trace under two rule files.
 pub module
 
+part edit_lemmas
+
 import traces { Wake }
-import ./audits { Audit }
-import ./decisions { decides, is_permitted, is_undecided, keeps_deciders }
-import ./policy { Rule, are_alike, has_alike }
+import ./audits { Audit, decides_any }
+import ./decisions { decides, is_permitted, is_undecided }
+import ./policy { Rule }
+import ./sameness { find_same, has_same, has_same_decider, same_rule_decided }
 
 pub type Comparison { pub readonly before: Audit, pub readonly after: Audit }
   claim identical(@before.wakes, @after.wakes)
@@ -134,7 +137,7 @@ pub fn Comparison.newly_idle_rules(self) -> List<Size> {
   claim every at in result { at < @after.rules.size }
   claim every later in 1..result.size { result[later - 1] < result[later] }
   claim every at, rule in @after.rules {
-    result.has(at) == (has_deciding_copy(@before, rule) and not decides_any(@after, at))
+    result.has(at) == (has_same_decider(@before, rule) and not decides_any(@after, at))
   }
 
   var found = List<Size>()
@@ -142,33 +145,13 @@ pub fn Comparison.newly_idle_rules(self) -> List<Size> {
     invariant every listed in found { listed < at }
     invariant every done in 0..at {
       found.has(done)
-        == (has_deciding_copy(@before, @after.rules[done]) and not decides_any(@after, done))
+        == (has_same_decider(@before, @after.rules[done]) and not decides_any(@after, done))
     }
 
-    if has_decided_as(@before, rule) and not @after.has_decided(at) { found.push(at) }
+    if same_rule_decided(@before, rule) and not @after.has_decided(at) { found.push(at) }
   }
 
   found
-}
-
-// Whether the audit has a rule that's the same, and that decided a wake.
-fn has_decided_as(audit: Audit, rule: Rule) -> Bool {
-  claim result == has_deciding_copy(audit, rule)
-
-  // Copies of a rule decide the same wakes, so the first one will do.
-  first = find_same(audit.rules, rule) else return false
-  prove every at in 0..audit.rules.size {
-    every wake_at in 0..audit.wakes.size {
-      if are_alike(rule, audit.rules[at]) {
-        audit.decisions[wake_at].deciders.has(at) == audit.decisions[wake_at].deciders.has(first)
-      }
-    }
-  } by {
-    decisions.alike_rules_act_alike(rule, audit.rules[first], audit.wakes[wake_at])
-    decisions.alike_rules_act_alike(rule, audit.rules[at], audit.wakes[wake_at])
-  }
-
-  audit.has_decided(first)
 }
 
 fn Comparison.rules_only_in(self, audit: Audit, other_rules: [Rule]) -> List<EditedRule> {
@@ -211,39 +194,6 @@ fn Comparison.has_changed(self, wake_at: Size) -> Bool {
   @before.decisions[wake_at].verdict.is_allowed != @after.decisions[wake_at].verdict.is_allowed
 }
 
-fn find_same(rules: [Rule], rule: Rule) -> Size? {
-  claim (result is not none) == has_alike(rules, rule)
-  claim if result is some(at) { at < rules.size and are_alike(rule, rules[at]) }
-
-  rules.find_where(other => rule.is_same_as(other))
-}
-
-// Every wake that's listed was decided by a removed rule before, or by an added rule after.
-pub proof fn an_edit_explains_each_change(comparison: Comparison, at: Size) {
-  claim if comparison.newly_blocked().has(at) or comparison.newly_allowed().has(at) {
-    was_decided_by(comparison.removed_rules(), comparison.before, at)
-      or was_decided_by(comparison.added_rules(), comparison.after, at)
-  }
-
-  spec before = comparison.before
-  spec after = comparison.after
-  if at < after.wakes.size {
-    spec wake = after.wakes[at]
-    prove if comparison.newly_blocked().has(at) or comparison.newly_allowed().has(at) {
-      changes(comparison, wake)
-    }
-
-    prove was_decided_by(comparison.removed_rules(), before, at)
-      or keeps_deciders(before.rules, after.rules, wake)
-    prove was_decided_by(comparison.added_rules(), after, at)
-      or keeps_deciders(after.rules, before.rules, wake)
-    if keeps_deciders(before.rules, after.rules, wake)
-        and keeps_deciders(after.rules, before.rules, wake) {
-      decisions.kept_deciders_keep_the_verdict(before.rules, after.rules, wake)
-    }
-  }
-}
-
 // The rest of this file is for claims. It shares none of the code above.
 
 // Whether the tally has its source's counts for the first `size` wakes.
@@ -280,11 +230,11 @@ spec fn lists_edits(
     has_counts(comparison, entry, rules, comparison.after.wakes.size)
       and entry.undecided
         == comparison.after.wakes.count(wake => is_undecided(rules[entry.at], wake))
-      and not has_alike(other_rules, rules[entry.at])
+      and not has_same(other_rules, rules[entry.at])
   })
     and (every later in 1..listed.size { listed[later - 1].at < listed[later].at })
     and every at in 0..size {
-      has_alike(other_rules, rules[at]) or any entry in listed { entry.at == at }
+      has_same(other_rules, rules[at]) or any entry in listed { entry.at == at }
     }
 }
 
@@ -298,17 +248,4 @@ spec fn has_counts(comparison: Comparison, entry: EditedRule, rules: [Rule], siz
     and entry.decided == wakes.count(wake => decides(rules[entry.at], rules, wake))
     and entry.changed
       == wakes.count(wake => decides(rules[entry.at], rules, wake) and changes(comparison, wake))
-}
-
-spec fn was_decided_by(listed: [EditedRule], audit: Audit, wake_at: Size) -> Bool {
-  wake_at < audit.decisions.size
-    and any entry in listed { audit.decisions[wake_at].deciders.has(entry.at) }
-}
-
-spec fn decides_any(audit: Audit, rule_at: Size) -> Bool {
-  any decision in audit.decisions { decision.deciders.has(rule_at) }
-}
-
-spec fn has_deciding_copy(audit: Audit, rule: Rule) -> Bool {
-  any at, other in audit.rules { are_alike(rule, other) and decides_any(audit, at) }
 }

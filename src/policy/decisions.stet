@@ -1,12 +1,9 @@
 // Decides one wake. Rules are referred to by their positions in the list.
 pub module
 
-part edit_lemmas
-
 import traces { Wake }
 import ./conditions
 import ./policy { Rule }
-import ./sameness
 import ./state_fields
 
 // How a rule's condition stands to a wake's state. The last two leave it undecided.
@@ -120,7 +117,7 @@ spec fn has_fields(rule: Rule, wake: Wake) -> Bool {
   every field in rule.fields { wake.state.has(field) }
 }
 
-spec fn applies(rule: Rule, wake: Wake) -> Bool {
+internal spec fn applies(rule: Rule, wake: Wake) -> Bool {
   has_fields(rule, wake) and conditions.meaning(rule.condition, wake.state) == some(true)
 }
 
@@ -134,7 +131,7 @@ pub spec fn shows_undecided(decision: Decision, rules: [Rule], wake: Wake) -> Bo
   }
 }
 
-spec fn lists(rule: Rule, wake: Wake) -> Bool {
+internal spec fn lists(rule: Rule, wake: Wake) -> Bool {
   rule.sources is :any_source or (rule.sources is :only(names) and names.has(wake.source))
 }
 

@@ -1,10 +1,44 @@
 // Proofs about what an edit of the rules can do to a wake. None of this runs.
-part of decisions
+part of comparisons
+
+import ./decisions { applies, lists }
+import ./sameness { agree_on, count_as_same, same_rules_agree }
+
+// Every wake that's listed was decided by a removed rule before, or by an added rule after.
+pub proof fn an_edit_explains_each_change(comparison: Comparison, at: Size) {
+  claim if comparison.newly_blocked().has(at) or comparison.newly_allowed().has(at) {
+    was_decided_by(comparison.removed_rules(), comparison.before, at)
+      or was_decided_by(comparison.added_rules(), comparison.after, at)
+  }
+
+  spec before = comparison.before
+  spec after = comparison.after
+  if at < after.wakes.size {
+    spec wake = after.wakes[at]
+    prove if comparison.newly_blocked().has(at) or comparison.newly_allowed().has(at) {
+      changes(comparison, wake)
+    }
+
+    prove was_decided_by(comparison.removed_rules(), before, at)
+      or keeps_deciders(before.rules, after.rules, wake)
+    prove was_decided_by(comparison.added_rules(), after, at)
+      or keeps_deciders(after.rules, before.rules, wake)
+    if keeps_deciders(before.rules, after.rules, wake)
+        and keeps_deciders(after.rules, before.rules, wake) {
+      kept_deciders_keep_the_verdict(before.rules, after.rules, wake)
+    }
+  }
+}
+
+spec fn was_decided_by(listed: [EditedRule], audit: Audit, wake_at: Size) -> Bool {
+  wake_at < audit.decisions.size
+    and any entry in listed { audit.decisions[wake_at].deciders.has(entry.at) }
+}
 
 // Whether each of the `rules` that decides the wake is also in `other_rules`.
-pub spec fn keeps_deciders(rules: [Rule], other_rules: [Rule], wake: Wake) -> Bool {
+spec fn keeps_deciders(rules: [Rule], other_rules: [Rule], wake: Wake) -> Bool {
   every rule in rules {
-    if decides(rule, rules, wake) { policy.has_alike(other_rules, rule) }
+    if decides(rule, rules, wake) { has_same(other_rules, rule) }
   }
 }
 
@@ -32,23 +66,23 @@ proof fn still_permitted(first: [Rule], second: [Rule], wake: Wake) {
 
 // A rule can only stop deciding if a more specific one takes over, and that one would be new.
 proof fn still_decides(rule: Rule, rules: [Rule], other_rules: [Rule], wake: Wake) {
-  require decides(rule, rules, wake), policy.has_alike(other_rules, rule)
+  require decides(rule, rules, wake), has_same(other_rules, rule)
   require keeps_deciders(other_rules, rules, wake)
-  claim has_decider_like(other_rules, rule, wake)
+  claim has_decider_siding_with(other_rules, rule, wake)
 
   prove every other in other_rules {
-    if policy.are_alike(rule, other) { act_alike(rule, other, wake) }
+    if count_as_same(rule, other) { agree_on(rule, other, wake) }
   } by {
-    alike_rules_act_alike(rule, other, wake)
+    same_rules_agree(rule, other, wake)
   }
 
   prove every other in other_rules {
     if decides(other, other_rules, wake) { other.fields.size <= rule.fields.size }
   } by {
     prove every kept in rules {
-      if policy.are_alike(other, kept) { act_alike(other, kept, wake) }
+      if count_as_same(other, kept) { agree_on(other, kept, wake) }
     } by {
-      alike_rules_act_alike(other, kept, wake)
+      same_rules_agree(other, kept, wake)
     }
   }
 
@@ -76,25 +110,7 @@ spec fn most_specific(rules: [Rule], wake: Wake, size: Int) -> Int {
   }
 }
 
-pub proof fn alike_rules_act_alike(first: Rule, second: Rule, wake: Wake) {
-  require policy.are_alike(first, second)
-  claim act_alike(first, second, wake)
-
-  sameness.recasing_keeps_the_answer(first.condition, second.condition, wake.state)
-  prove every field: Text { first.fields.has(field) == second.fields.has(field) } by {
-    sameness.recasing_keeps_the_names(first.condition, second.condition, field)
-  }
-
-  prove first.fields == second.fields
-}
-
-pub spec fn act_alike(first: Rule, second: Rule, wake: Wake) -> Bool {
-  applies(first, wake) == applies(second, wake)
-    and lists(first, wake) == lists(second, wake)
-    and first.fields.size == second.fields.size
-}
-
-spec fn has_decider_like(rules: [Rule], rule: Rule, wake: Wake) -> Bool {
+spec fn has_decider_siding_with(rules: [Rule], rule: Rule, wake: Wake) -> Bool {
   any other in rules {
     decides(other, rules, wake) and lists(other, wake) == lists(rule, wake)
   }

@@ -13,8 +13,8 @@ import ./state_fields
 
 pub type Sources = any_source | only(List<Text>)
 
-// `text` is the line as it was written, and `wording` is its condition in lower case, without its
-// spacing. `fields` are those that the condition names.
+// `text` is the line as it was written, and `fields` are those that the condition names. `wording`
+// is only for telling whether two rules are the same, as sameness.stet explains.
 pub type Rule {
   pub readonly line: Int,
   pub readonly text: Text,
@@ -35,20 +35,6 @@ pub fn Rule.allows(self, source: Str) -> Bool {
   match @sources {
     :any_source => true
     :only(names) => names.has(source)
-  }
-}
-
-// Whether the two allow the same sources, and their conditions differ only in spacing and letter
-// case that don't change their meaning. The wording alone would confuse "a b" with "AB", and the
-// condition alone 10.0 with 10.00.
-pub fn Rule.is_same_as(self, other: Rule) -> Bool {
-  claim result == are_alike(self, other)
-
-  if @wording != other.wording { return false }
-  sameness.are_same(@condition, other.condition) and match (@sources, other.sources) {
-    (:any_source, :any_source) => true
-    (:only(names), :only(other_names)) => Set.of(names) == Set.of(other_names)
-    else => false
   }
 }
 
@@ -107,7 +93,7 @@ fn parse_rule(line: Line, declared: Set<Text>) -> Rule {
   // The rule is made of those halves.
   claim if succeeds {
     find_arrow(line.text) is some(at)
-      and result.wording == wording_of(with_vt_and_ff_as_spaces(line.text[..at]))
+      and result.wording == sameness.wording_of(with_vt_and_ff_as_spaces(line.text[..at]))
       and filters.parse(with_vt_and_ff_as_spaces(line.text[..at])) returns written
       and identical(result.condition, mixed_lists.expand(written))
       and (every field: Text {
@@ -142,12 +128,8 @@ fn parse_rule(line: Line, declared: Set<Text>) -> Rule {
 
   if flaws.first_flaw(written) is some(flaw) { fail line.mistake(flaw_message(flaw)) }
 
-  wording = wording_of(condition_text)
+  wording = sameness.wording_of(condition_text)
   Rule { line: line.number, text: line.text.trim(), wording, condition, fields, sources }
-}
-
-fn wording_of(condition: Str) -> List<u8> {
-  condition.trim().bytes.filter(byte => byte is not ' ' | '\t').map(byte => byte.lower_ascii())
 }
 
 fn after_arrow(line: Line, at: Size) -> Line { Line { ..line, text: line.text[at + arrow.size..] } }
@@ -242,24 +224,6 @@ fn parse_sources(line: Line) -> Sources {
 }
 
 // The rest of this file is for claims.
-
-// What it means for two rules to be the same.
-pub spec fn are_alike(first: Rule, second: Rule) -> Bool {
-  first.wording == second.wording
-    and sameness.differs_only_in_case(first.condition, second.condition)
-    and (first.sources is :any_source) == (second.sources is :any_source)
-    and every source: Text {
-      is_named_in(first.sources, source) == is_named_in(second.sources, source)
-    }
-}
-
-pub spec fn has_alike(rules: [Rule], rule: Rule) -> Bool {
-  any other in rules { are_alike(rule, other) }
-}
-
-spec fn is_named_in(sources: Sources, source: Text) -> Bool {
-  sources is :only(names) and names.has(source)
-}
 
 // Whether the only quotes are double ones, and none is escaped.
 spec fn has_simple_quotes(text: [u8]) -> Bool {
