@@ -80,55 +80,81 @@ fn parse_rule(line: Line, declared: Set<Text>) -> Rule {
   // A line is accepted exactly when both of its halves can be read, and it names only declared
   // fields, and has only values that it can compare rightly.
   claim succeeds
-    == (find_arrow(line.text) is some(at)
-      and filters.parse(with_vt_and_ff_as_spaces(line.text[..at])) returns written
-      and state_fields.stays_in_state(written)
-      and flaws.is_flawless(written)
+    == (read_to_arrow(line) returns written
+      and state_fields.stays_in_state(written.condition)
+      and flaws.is_flawless(written.condition)
       and (every field: Text {
-        if state_fields.names(written, field) { declared.has(field) }
+        if state_fields.names(written.condition, field) { declared.has(field) }
       })
-      and parse_sources(after_arrow(line, at)) succeeds)
+      and parse_sources(written.rest) succeeds)
 
   // The rule is made of those halves.
   claim if succeeds {
-    find_arrow(line.text) is some(at)
-      and result.wording == sameness.wording_of(with_vt_and_ff_as_spaces(line.text[..at]))
-      and filters.parse(with_vt_and_ff_as_spaces(line.text[..at])) returns written
-      and identical(result.condition, mixed_lists.expand(written))
+    read_to_arrow(line) returns written
+      and result.wording == sameness.wording_of(written.text)
+      and identical(result.condition, mixed_lists.expand(written.condition))
       and (every field: Text {
-        result.fields.has(field) == state_fields.names(written, field)
+        result.fields.has(field) == state_fields.names(written.condition, field)
       })
-      and result.sources == parse_sources(after_arrow(line, at))
+      and result.sources == parse_sources(written.rest)
   }
 
   // A condition with no mixed `in` list is loaded just as it was read.
   claim if succeeds {
-    find_arrow(line.text) is some(at)
-      and filters.parse(with_vt_and_ff_as_spaces(line.text[..at])) returns written
-      and (mixed_lists.has_mixed_list(written) or identical(result.condition, written))
+    read_to_arrow(line) returns written
+      and (mixed_lists.has_mixed_list(written.condition)
+        or identical(result.condition, written.condition))
+  }
+
+  // The order of these checks decides which of a line's mistakes is blamed. They all look at the
+  // condition as it was written, which is what the user has to mend, so it's only rewritten after.
+  written = read_to_arrow(line)
+  fields = state_fields.named_by(written.condition)
+    else fail line.mistake("a condition can only name plain state fields, with no `.` or `^`")
+  sources = parse_sources(written.rest)
+  for field in fields {
+    if not declared.has(field) { fail line.mistake(undeclared_message(field, declared)) }
+  }
+
+  // This comes last, since a flaw is only blamed if its line has no other kind of mistake.
+  if flaws.first_flaw(written.condition) is some(flaw) { fail line.mistake(flaw_message(flaw)) }
+
+  Rule {
+    line: line.number,
+    text: line.text.trim(),
+    wording: sameness.wording_of(written.text),
+    condition: mixed_lists.expand(written.condition),
+    fields,
+    sources,
+  }
+}
+
+// A rule's line, read as far as its arrow. `condition` was read from `text`, and `rest` follows the
+// arrow.
+data WrittenRule { text: Text, condition: Filter, rest: Line }
+
+fn read_to_arrow(line: Line) -> WrittenRule {
+  claim if fails mistake { mistake.line == line.number }
+  claim if find_arrow(line.text) is some(at)
+      and filters.parse(with_vt_and_ff_as_spaces(line.text[..at])) returns condition {
+    succeeds
+      and result.text == with_vt_and_ff_as_spaces(line.text[..at])
+      and identical(result.condition, condition)
+      and identical(result.rest, after_arrow(line, at))
+  } else {
+    fails
   }
 
   at = find_arrow(line.text) else fail line.mistake(
     "expected `condition {arrow} sources`, with the arrow outside any quotes"
   )
 
-  condition_text = with_vt_and_ff_as_spaces(line.text[..at])
-  written = filters.parse(condition_text) catch e {
+  text = with_vt_and_ff_as_spaces(line.text[..at])
+  condition = filters.parse(text) catch e {
     fail line.mistake("in the condition, {e.public_message()}")
   }
 
-  condition = mixed_lists.expand(written)
-  fields = state_fields.named_by(condition)
-    else fail line.mistake("a condition can only name plain state fields, with no `.` or `^`")
-  sources = parse_sources(after_arrow(line, at))
-  for field in fields {
-    if not declared.has(field) { fail line.mistake(undeclared_message(field, declared)) }
-  }
-
-  if flaws.first_flaw(written) is some(flaw) { fail line.mistake(flaw_message(flaw)) }
-
-  wording = sameness.wording_of(condition_text)
-  Rule { line: line.number, text: line.text.trim(), wording, condition, fields, sources }
+  WrittenRule { text, condition, rest: after_arrow(line, at) }
 }
 
 fn after_arrow(line: Line, at: Size) -> Line { Line { ..line, text: line.text[at + arrow.size..] } }
