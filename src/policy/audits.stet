@@ -21,7 +21,7 @@ pub type Audit {
       @decisions[at].deciders.has(rule_at) == decisions.decides(rule, @rules, wake)
     }
   }
-  claim every at, wake in @wakes { decisions.shows_undecided(@decisions[at], @rules, wake) }
+  claim every at, wake in @wakes { decisions.shows_fits(@decisions[at], @rules, wake) }
 
 pub fn replay(rules: [Rule], wakes: [Wake]) -> Audit {
   claim identical(result.rules, rules) and identical(result.wakes, wakes)
@@ -71,12 +71,20 @@ pub fn Audit.idle_rules(self) -> List<Size> {
   found
 }
 
+// Counts the wakes that the rule matched, whether or not it decided them.
+pub fn Audit.matched_count(self, rule_at: Size) -> Int {
+  require rule_at < @rules.size
+  claim result == @wakes.count(wake => decisions.applies(@rules[rule_at], wake))
+
+  @decisions.count(decision => decision.fits[rule_at] is :matches)
+}
+
 // Counts the wakes that the rule couldn't judge.
 pub fn Audit.undecided_count(self, rule_at: Size) -> Int {
   require rule_at < @rules.size
   claim result == @wakes.count(wake => decisions.is_undecided(@rules[rule_at], wake))
 
-  @decisions.count(decision => decision.fits[rule_at] is :lacks_field | :cannot_compare)
+  @decisions.count(decision => decision.fits[rule_at].is_undecided)
 }
 
 internal fn Audit.has_decided(self, rule_at: Size) -> Bool {

@@ -172,15 +172,16 @@ fn Comparison.rules_only_in(self, audit: Audit, other_rules: [Rule]) -> List<Edi
 fn Comparison.edited_rule(self, audit: Audit, at: Size) -> EditedRule {
   proved require identical(audit.wakes, @after.wakes) and at < audit.rules.size
   claim result.at == at and has_counts(self, result, audit.rules, @after.wakes.size)
-  claim result.undecided == @after.wakes.count(wake => is_undecided(audit.rules[at], wake))
 
-  var rule = EditedRule { at, decided: 0, changed: 0, undecided: audit.undecided_count(at) }
+  var rule = EditedRule { at, decided: 0, changed: 0, undecided: 0 }
   for wake_at, decision in audit.decisions {
     invariant rule.at == at and has_counts(self, rule, audit.rules, wake_at)
 
     spec wake = @after.wakes[wake_at]
     prove decision.deciders.has(at) == decides(audit.rules[at], audit.rules, wake)
     prove @has_changed(wake_at) == changes(self, wake)
+    prove decision.fits[at].is_undecided == is_undecided(audit.rules[at], wake)
+    if decision.fits[at].is_undecided { rule.undecided += 1 }
     if not decision.deciders.has(at) { continue }
     rule.decided += 1
     if @has_changed(wake_at) { rule.changed += 1 }
@@ -228,8 +229,6 @@ spec fn lists_edits(
 
   (every entry in listed {
     has_counts(comparison, entry, rules, comparison.after.wakes.size)
-      and entry.undecided
-        == comparison.after.wakes.count(wake => is_undecided(rules[entry.at], wake))
       and not has_same(other_rules, rules[entry.at])
   })
     and (every later in 1..listed.size { listed[later - 1].at < listed[later].at })
@@ -238,8 +237,7 @@ spec fn lists_edits(
     }
 }
 
-// Whether the entry is for one of the `rules`, and counts those of the first `size` wakes that it
-// decided.
+// Whether the entry is for one of the `rules`, and has its counts for the first `size` wakes.
 spec fn has_counts(comparison: Comparison, entry: EditedRule, rules: [Rule], size: Int) -> Bool {
   require 0 <= size <= comparison.after.wakes.size
 
@@ -248,4 +246,5 @@ spec fn has_counts(comparison: Comparison, entry: EditedRule, rules: [Rule], siz
     and entry.decided == wakes.count(wake => decides(rules[entry.at], rules, wake))
     and entry.changed
       == wakes.count(wake => decides(rules[entry.at], rules, wake) and changes(comparison, wake))
+    and entry.undecided == wakes.count(wake => is_undecided(rules[entry.at], wake))
 }

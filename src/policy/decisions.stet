@@ -6,8 +6,13 @@ import ./conditions
 import ./policy { Rule }
 import ./state_fields
 
-// How a rule's condition stands to a wake's state. The last two leave it undecided.
-pub type Fit = matches | does_not_match | lacks_field | cannot_compare
+// How a rule's condition stands to a wake's state.
+pub table Fit    | is_undecided: Bool {
+  matches        | false
+  does_not_match | false
+  lacks_field    | true
+  cannot_compare | true
+}
 
 pub table Verdict | is_allowed: Bool {
   allowed         | true
@@ -36,7 +41,7 @@ pub fn fit(rule: Rule, wake: Wake) -> Fit {
 
 pub fn decide(rules: [Rule], wake: Wake) -> Decision {
   claim result.fits == rules.map(rule => fit(rule, wake))
-  claim shows_undecided(result, rules, wake)
+  claim shows_fits(result, rules, wake)
 
   // The deciders are exactly the most specific matching rules.
   claim every at in result.deciders { at < rules.size }
@@ -125,9 +130,11 @@ pub spec fn is_undecided(rule: Rule, wake: Wake) -> Bool {
   not has_fields(rule, wake) or conditions.meaning(rule.condition, wake.state) is none
 }
 
-pub spec fn shows_undecided(decision: Decision, rules: [Rule], wake: Wake) -> Bool {
+// Whether the decision shows which rules match the wake, and which are undecided for it.
+pub spec fn shows_fits(decision: Decision, rules: [Rule], wake: Wake) -> Bool {
   decision.fits.size == rules.size and every at, rule in rules {
-    (decision.fits[at] is :lacks_field | :cannot_compare) == is_undecided(rule, wake)
+    (decision.fits[at] is :matches) == applies(rule, wake)
+      and (decision.fits[at] is :lacks_field | :cannot_compare) == is_undecided(rule, wake)
   }
 }
 

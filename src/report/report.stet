@@ -82,7 +82,7 @@ fn write_idle_rules<E>(heading: Str, audit: Audit, idle: [Size], print: fn(Str) 
   print("{heading}: {idle.size}")
   for at in idle {
     print("  {rule_label(audit.rules[at])}")
-    print("    {why_idle(audit, at)}")
+    print("    {why_idle(audit.matched_count(at))}{undecided_ending(audit.undecided_count(at))}")
   }
 }
 
@@ -106,21 +106,21 @@ fn write_edited_rules<E>(heading: Str, audit: Audit, edited: [EditedRule], print
     fails E {
   print("{heading}: {edited.size}")
   for rule in edited {
-    print("  {rule_label(audit.rules[rule.at])}")
-    if rule.decided == 0 {
-      print("    {why_idle(audit, rule.at)}")
+    outcome = if rule.decided == 0 {
+      why_idle(audit.matched_count(rule.at))
     } else {
-      decided = "decided {count_wakes(rule.decided)}, of which {rule.changed} changed verdict"
-      print("    {decided}{undecided_ending(rule.undecided)}")
+      "decided {count_wakes(rule.decided)}, of which {rule.changed} changed verdict"
     }
+
+    print("  {rule_label(audit.rules[rule.at])}")
+    print("    {outcome}{undecided_ending(rule.undecided)}")
   }
 }
 
-fn why_idle(audit: Audit, rule_at: Size) -> Text {
-  matched = audit.decisions.count(decision => decision.fits[rule_at] is :matches)
+fn why_idle(matched: Int) -> Text {
   var why = "matched {count_wakes(matched)}"
   if matched > 0 { why.add(", but gave way to more specific rules") }
-  why + undecided_ending(audit.undecided_count(rule_at))
+  why
 }
 
 fn undecided_ending(count: Int) -> Text {
