@@ -13,21 +13,20 @@ const indent = "           "
 
 // Passes the report to `add` a line at a time, since it can be far longer than the trace.
 pub fn write<E>(audit: Audit, add: fn([u8]) fails E) fails E {
-  write_verdicts(audit, line => add(printable(line)))
-  add("\n")
-  write_blocked(audit, line => add(printable(line)))
-  add("\n")
-  write_idle_rules(
-    "Rules that never decided a wake",
-    audit,
-    audit.idle_rules(),
-    line => add(printable(line)),
-  )
+  write_audit_lines(audit, line => add(printable(line)))
 }
 
 // Like `write`, for the report that `--against` asks for.
 pub fn write_comparison<E>(comparison: Comparison, add: fn([u8]) fails E) fails E {
   write_comparison_lines(comparison, line => add(printable(line)))
+}
+
+fn write_audit_lines<E>(audit: Audit, print: fn(Str) fails E) fails E {
+  write_verdicts(audit, print)
+  print("")
+  write_blocked(audit, print)
+  print("")
+  write_idle_rules("Rules that never decided a wake", audit, audit.idle_rules(), print)
 }
 
 fn write_comparison_lines<E>(comparison: Comparison, print: fn(Str) fails E) fails E {
