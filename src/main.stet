@@ -1,11 +1,11 @@
 // The command. It alone touches files and the terminal.
 import cli
 import io
-import policy
+import policy { Rule }
 import report
 import syntax
 import system
-import traces
+import traces { Trace, Wake }
 import policy/audits
 import policy/comparisons
 
@@ -25,6 +25,51 @@ Options is cli.Cli {
 // The ways that a run can fail. Each one holds the message for the user.
 type Failure = bad_input(Text) | lost_output(Text)
 
+fn run(options: Options) -> u8 {
+  // Each parser gets all that was read, and the rules are checked against this trace's fields.
+  claim before traces.parse(file) { was_just_read(file) }
+  claim before policy.parse(file, declared) {
+    was_just_read(file)
+      and (last traces.parse returned recorded and identical(declared, recorded.fields))
+  }
+
+  // All of the rules and wakes are replayed. A comparison takes the first rule file that was read
+  // as the new one, and the second as the old.
+  claim before print_audit(rules, wakes) {
+    options.old_file is none and are_last_rules(rules) and are_all_wakes(wakes)
+  }
+
+  claim before print_comparison(old_rules, new_rules, wakes) {
+    options.old_file is not none
+      and policy.parse.calls.size == 2
+      and (policy.parse.calls[0].result is some(first) and identical(new_rules, first[..]))
+      and are_last_rules(old_rules)
+      and are_all_wakes(wakes)
+  }
+
+  // Nothing is printed until every file has been accepted.
+  claim never uses Stdout except [print_audit, print_comparison]
+  claim before io.with_stdout { policy.parse never failed }
+
+  // The exit code is the one that the report gave.
+  claim if succeeds {
+    if options.old_file is none {
+      last print_audit returned exit_code and result == exit_code
+    } else {
+      last print_comparison returned exit_code and result == exit_code
+    }
+  }
+
+  recorded = load(options.trace_file.path(), traces.parse)
+  rules = load_rules(options.rule_file, recorded)
+  old_file = options.old_file else return print_audit(rules, recorded.wakes)
+  print_comparison(load_rules(old_file, recorded), rules, recorded.wakes)
+}
+
+fn load_rules(file: cli.File, recorded: Trace) -> List<Rule> {
+  load(file.path(), contents => policy.parse(contents, recorded.fields))
+}
+
 // Reads a file, or standard input if there's no path, and names it in any mistake that `parse`
 // finds.
 fn load<T: Owned>(path: Path?, parse: fn([u8]) -> T fails syntax.Mistake) -> T {
@@ -35,28 +80,12 @@ fn load<T: Owned>(path: Path?, parse: fn([u8]) -> T fails syntax.Mistake) -> T {
   }
 }
 
-fn run_audit(options: Options) -> u8 {
-  // Each parser gets all that was read.
-  claim before traces.parse(file) {
-    last io.Reader.read_all returned contents and file == contents
+// Returns the exit code.
+fn print_audit(rules: [Rule], wakes: [Wake]) -> u8 {
+  claim before audits.replay(replayed_rules, replayed_wakes) {
+    identical(replayed_rules, rules) and identical(replayed_wakes, wakes)
   }
 
-  claim before policy.parse(file, _) {
-    last io.Reader.read_all returned contents and file == contents
-  }
-
-  // The rules are checked against this trace's fields, and all of them and all of its wakes are
-  // replayed.
-  claim before policy.parse(_, declared) {
-    last traces.parse returned recorded and identical(declared, recorded.fields)
-  }
-
-  claim before audits.replay(rules, wakes) {
-    (last policy.parse returned loaded and identical(rules, loaded[..]))
-      and (last traces.parse returned recorded and identical(wakes, recorded.wakes[..]))
-  }
-
-  // Nothing is printed until both files have been accepted.
   claim before io.with_stdout { audits.replay returned _ }
   claim never uses Stdout except [io.with_stdout]
   claim before report.write(reported, _) {
@@ -70,37 +99,20 @@ fn run_audit(options: Options) -> u8 {
       and result == if audit.decisions.all(decision => decision.verdict.is_allowed) { 0 } else { 1 }
   }
 
-  recorded = load(options.trace_file.path(), traces.parse)
-  rules = load(options.rule_file.path(), file => policy.parse(file, recorded.fields))
-  audit = audits.replay(rules, recorded.wakes)
-  io.with_stdout(add => report.write(audit, add)) catch e { fail incomplete_report(e) }
-
+  audit = audits.replay(rules, wakes)
+  print_report(add => report.write(audit, add))
   if audit.blocked().is_empty() { 0 } else { 1 }
 }
 
-fn run_comparison(options: Options, old_path: Path) -> u8 {
-  // Each parser gets all that was read, and both rule files are checked against this trace's
-  // fields.
-  claim before traces.parse(file) {
-    last io.Reader.read_all returned contents and file == contents
+// Returns the exit code.
+fn print_comparison(old_rules: [Rule], new_rules: [Rule], wakes: [Wake]) -> u8 {
+  claim before comparisons.compare(compared_old, compared_new, compared_wakes) {
+    identical(compared_old, old_rules)
+      and identical(compared_new, new_rules)
+      and identical(compared_wakes, wakes)
   }
 
-  claim before policy.parse(file, declared) {
-    (last io.Reader.read_all returned contents and file == contents)
-      and (last traces.parse returned recorded and identical(declared, recorded.fields))
-  }
-
-  // All of the wakes are replayed, under the first rule file that was read as the new one, and the
-  // second as the old.
-  claim before comparisons.compare(old_rules, new_rules, wakes) {
-    policy.parse.calls.size == 2
-      and (last policy.parse returned loaded and identical(old_rules, loaded[..]))
-      and (policy.parse.calls[0].result is some(first) and identical(new_rules, first[..]))
-      and (last traces.parse returned recorded and identical(wakes, recorded.wakes[..]))
-  }
-
-  // Nothing is printed until all three files have been accepted.
-  claim before io.with_stdout { comparisons.compare returned _ and policy.parse never failed }
+  claim before io.with_stdout { comparisons.compare returned _ }
   claim never uses Stdout except [io.with_stdout]
   claim before report.write_comparison(reported, _) {
     last comparisons.compare returned comparison and identical(reported, comparison)
@@ -116,27 +128,15 @@ fn run_comparison(options: Options, old_path: Path) -> u8 {
       and result == if comparison.keeps_every_verdict() { 0 } else { 1 }
   }
 
-  recorded = load(options.trace_file.path(), traces.parse)
-  new_rules = load(options.rule_file.path(), file => policy.parse(file, recorded.fields))
-  old_rules = load(old_path, file => policy.parse(file, recorded.fields))
-  comparison = comparisons.compare(old_rules, new_rules, recorded.wakes)
-  io.with_stdout(add => report.write_comparison(comparison, add)) catch e {
-    fail incomplete_report(e)
-  }
-
+  comparison = comparisons.compare(old_rules, new_rules, wakes)
+  print_report(add => report.write_comparison(comparison, add))
   if comparison.keeps_every_verdict() { 0 } else { 1 }
 }
 
-fn run(options: Options) -> u8 {
-  if options.old_file is some(file) {
-    run_comparison(options, file.path())
-  } else {
-    run_audit(options)
+fn print_report(write: fn(fn([u8]) fails io.Error) fails io.Error) {
+  io.with_stdout(write) catch e {
+    fail Failure.lost_output("the report is incomplete: {e.text()}")
   }
-}
-
-fn incomplete_report(cause: io.Error) -> Failure {
-  :lost_output("the report is incomplete: {cause.text()}")
 }
 
 // Prints the message on standard error, with any control characters escaped, and returns the code.
@@ -152,4 +152,18 @@ fn main() -> u8 {
       :lost_output(message) => report_error(3, message)
     }
   }
+}
+
+// The rest of this file is for claims.
+
+spec fn was_just_read(file: [u8]) -> Bool {
+  last io.Reader.read_all returned contents and file == contents
+}
+
+spec fn are_last_rules(rules: [Rule]) -> Bool {
+  last policy.parse returned loaded and identical(rules, loaded[..])
+}
+
+spec fn are_all_wakes(wakes: [Wake]) -> Bool {
+  last traces.parse returned recorded and identical(wakes, recorded.wakes[..])
 }
