@@ -1,23 +1,7 @@
-import traces
-
-// The rules and the trace that a Comparison borrows.
-data Edit { old_rules: List<Rule>, new_rules: List<Rule>, wakes: List<Wake> }
-
-// Each wake is given as its source and state.
-fn edit_of(old_lines: [Str], new_lines: [Str], wakes: [Str]) -> Edit {
-  wake_lines = wakes.map(wake => "1:00 {wake}\n").join("")
-  recorded = traces.parse("fields lid, power\n{wake_lines}".bytes)
-  Edit {
-    old_rules: policy.parse(old_lines.join("\n").bytes, recorded.fields),
-    new_rules: policy.parse(new_lines.join("\n").bytes, recorded.fields),
-    wakes: recorded.wakes,
-  }
-}
-
-fn Edit.compared(self) -> Comparison { compare(@old_rules, @new_rules, @wakes) }
+import ./samples { edit_of }
 
 test "each changed verdict is listed under its direction, in the trace's order" {
-  wakes = ["alarm", "usb", "wifi", "key", "usb", "alarm"]
+  wakes = ["1 alarm", "2 usb", "3 wifi", "4 key", "5 usb", "6 alarm"]
   change = edit_of(["true -> usb, key"], ["true -> alarm, key"], wakes)
   expect change.compared().newly_blocked() == [1, 4]
   expect change.compared().newly_allowed() == [0, 5]
@@ -25,7 +9,7 @@ test "each changed verdict is listed under its direction, in the trace's order" 
 
 test "a wake that keeps its verdict for another reason isn't listed" {
   denials: List<List<Str>> = [[], ["true -> none"], ["lid -> usb", "power -> none"]]
-  wakes = ["usb lid=true power=true"]
+  wakes = ["1 usb lid=true power=true"]
   change = each(
     edit_of(each(denials), each(denials), wakes),
     edit_of(["true -> any"], ["lid -> usb"], wakes),
@@ -34,7 +18,9 @@ test "a wake that keeps its verdict for another reason isn't listed" {
 }
 
 test "sources come in order of their changed verdicts, even if those cancel out" {
-  wakes = ["wifi", "key lid=true", "alarm lid=true", "usb lid=true", "'usb' power=true", "usb"]
+  wakes = [
+    "1 wifi", "2 key lid=true", "3 alarm lid=true", "4 usb lid=true", "5 'usb' power=true", "6 usb",
+  ]
   expect edit_of(["lid -> any"], ["power -> any"], wakes).compared().tallies() == [
     Tally { source: "usb", wakes: 3, blocked_before: 2, blocked_after: 2, changed: 2 },
     Tally { source: "key", wakes: 1, blocked_after: 1, changed: 1 },
@@ -45,7 +31,8 @@ test "sources come in order of their changed verdicts, even if those cancel out"
 
 test "many sources that tie stay in the order that they first appear" {
   sources = List.filled_by(200, at => "s{at * 37 % 200}")
-  change = edit_of([], ["true -> s5"], (sources + sources.reversed()).map(source => source[..]))
+  wakes = (sources + sources.reversed()).map(source => "1 {source}")
+  change = edit_of([], ["true -> s5"], wakes.map(wake => wake[..]))
   expect change.compared().tallies().map(tally => tally.source)
     == ["s5"] + sources.filter(source => source != "s5")
 }
@@ -56,7 +43,7 @@ test "moving a rule, copying it or dropping a copy removes and adds nothing" {
     ["power -> any", "lid -> usb"],
     ["lid -> usb", "power -> any", "lid -> 'usb' # again"],
   ]
-  change = edit_of(each(files), each(files), ["usb lid=true", "alarm power=true"])
+  change = edit_of(each(files), each(files), ["1 usb lid=true", "2 alarm power=true"])
   comparison = change.compared()
   expect comparison.removed_rules() == [] and comparison.added_rules() == []
   expect comparison.newly_idle_rules() == []
@@ -66,7 +53,7 @@ test "an edited rule is removed and added, with an entry for each copy" {
   change = edit_of(
     ["lid -> usb", "true -> any", "lid -> usb"],
     ["true -> any", "lid -> usb, alarm", "lid and power -> any"],
-    ["usb lid=true", "alarm lid=true", "wifi lid=true", "wifi"],
+    ["1 usb lid=true", "2 alarm lid=true", "3 wifi lid=true", "4 wifi"],
   )
   expect change.compared().removed_rules() == [
     EditedRule { at: 0, decided: 3, changed: 1, undecided: 1 },
@@ -79,7 +66,7 @@ test "an edited rule is removed and added, with an entry for each copy" {
 }
 
 test "an added rule that allows a wake in a conflict has still decided it" {
-  change = edit_of(["true -> any"], ["lid -> usb", "power -> none"], ["usb lid=true power=true"])
+  change = edit_of(["true -> any"], ["lid -> usb", "power -> none"], ["1 usb lid=true power=true"])
   expect change.compared().added_rules() == [
     EditedRule { at: 0, decided: 1, changed: 1, undecided: 0 },
     EditedRule { at: 1, decided: 1, changed: 1, undecided: 0 },
@@ -97,7 +84,7 @@ test "a rule is newly idle only if it was kept, decided a wake before and decide
       "lid -> usb",
       "power -> usb",
     ],
-    ["usb lid=true power=true", "usb"],
+    ["1 usb lid=true power=true", "2 usb"],
   )
   expect change.compared().newly_idle_rules() == [1, 4]
 }

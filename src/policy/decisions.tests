@@ -1,9 +1,9 @@
 import traces
+import ./samples { rules_of, wakes_of }
 
 // Decides a wake, given as its source and state, against rules that are given as lines.
 fn decided(rule_lines: [Str], wake: Str) -> Decision {
-  recorded = traces.parse("fields lid, power, charge\n1:00 {wake}\n".bytes)
-  decide(policy.parse(rule_lines.join("\n").bytes, recorded.fields), recorded.wakes[0])
+  decide(rules_of(rule_lines), wakes_of(["1:00 {wake}"])[0])
 }
 
 fn outcome(rule_lines: [Str], wake: Str) -> (Verdict, List<Size>) {

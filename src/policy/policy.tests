@@ -1,11 +1,10 @@
+import syntax { refusal }
+
 const declared: Set<Text> = Set.of(["lid", "power", "charge", "a->b"])
 
-fn rule_of(text: Str) -> Rule { parse(text.bytes, declared)[0] }
+fn load(file: [u8]) -> List<Rule> { parse(file, declared) }
 
-fn refusal(file: Str) -> Text {
-  _ = parse(file.bytes, declared) catch mistake { return "{mistake.line}: {mistake.message}" }
-  "accepted"
-}
+fn rule_of(text: Str) -> Rule { load(text.bytes)[0] }
 
 test "a rule allows the sources that it lists, and no others" {
   rule = rule_of(`lid = "closed" and power = "battery" -> "power button", alarm  # in a bag`)
@@ -55,13 +54,13 @@ test "a rule keeps its line's number and text" {
 
 test "an undeclared field is refused with its line, wherever the condition names it" {
   condition = each("dock", "lid = dock", "true or dock = 1", "not dock in ()", "dock = null")
-  expect refusal("# policy\ntrue -> any\n\n{condition} -> any")
+  expect refusal(load, "# policy\ntrue -> any\n\n{condition} -> any")
     == "4: `dock` isn't one of the trace's fields (lid, power, charge, a->b). If it's a value, put it in quotes"
 }
 
 test "a condition about a related row is refused" {
   condition = each("lid.power = 1", "lid.any()", "true or not lid.any(^power)", "^lid", "dock.x")
-  expect refusal("{condition} -> any")
+  expect refusal(load, "{condition} -> any")
     == "1: a condition can only name plain state fields, with no `.` or `^`"
 }
 
@@ -73,19 +72,20 @@ fn all_texts(alphabet: Str, size: Size) -> List<Text> {
 
 test "the only texts that can be ordered are two or three pairs of digits joined by colons" {
   for text in all_texts("7:%", each(0..=8)) + ["77:77:77:77", "77:77:77.7", "7٧:7", " 77:77"] {
-    expect (refusal("lid < '{text}' -> any") == "accepted") == (text is "77:77" | "77:77:77")
+    expect (refusal(load, "lid < '{text}' -> any") == "accepted") == (text is "77:77" | "77:77:77")
   }
 }
 
 test "a line's other mistakes are blamed before a text that it orders, or a number past the limit" {
   rule = each("lid < ? and dock -> any", "lid.x < ? -> any", "lid < ? ->")
-  expect refusal(rule.replace("?", each("'a'", "2e999999999"))) == refusal(rule.replace("?", "1"))
+  expect refusal(load, rule.replace("?", each("'a'", "2e999999999")))
+    == refusal(load, rule.replace("?", "1"))
 }
 
 test "of a text that's ordered and a number past the limit, the first is blamed" {
   (first, second) = each(("'a'", "2e999999999"), ("2e999999999", "'a'"))
-  expect refusal(each("{first} < {second} -> any", "lid < {first} or lid < {second} -> any"))
-    == refusal("lid < {first} -> any")
+  expect refusal(load, each("{first} < {second} -> any", "lid < {first} or lid < {second} -> any"))
+    == refusal(load, "lid < {first} -> any")
 }
 
 test "a bad rule is refused with its line" {
@@ -100,7 +100,7 @@ test "a bad rule is refused with its line" {
     ("lid -> alarm, none", "`any` and `none` can't be listed with other sources"),
     ("lid -> any, alarm", "`any` and `none` can't be listed with other sources"),
   )
-  expect refusal("true -> any\n{rule}") == "2: {message}"
+  expect refusal(load, "true -> any\n{rule}") == "2: {message}"
 }
 
 fn nested(opening: Str, times: Size) -> Text {
@@ -108,8 +108,7 @@ fn nested(opening: Str, times: Size) -> Text {
 }
 
 test "a condition can nest 100 deep, and no deeper" {
-  expect refusal(each(nested("(lid or power and ", 100), nested("(not ", 50))) == "accepted"
-  expect refusal(
-    each(nested("(lid or power and ", 101), nested("(not ", 51), nested("(not ", 100_000))
-  ) == "1: in the condition, the filter is nested more than 100 deep"
+  expect refusal(load, each(nested("(lid or power and ", 100), nested("(not ", 50))) == "accepted"
+  too_deep = each(nested("(lid or power and ", 101), nested("(not ", 51), nested("(not ", 100_000))
+  expect refusal(load, too_deep) == "1: in the condition, the filter is nested more than 100 deep"
 }

@@ -1,12 +1,17 @@
-import traces
+import policy/samples { edit_of, rules_of, wakes_of }
 
-// Returns the lines of the report on wakes that follow a declaration on line 1.
-fn report_on(rule_lines: [Str], wake_lines: [Str]) -> List<Text> {
-  recorded = traces.parse("fields lid, power, charge\n{wake_lines.join("\n")}\n".bytes)
-  rules = policy.parse(rule_lines.join("\n").bytes, recorded.fields)
+fn lines_from(writer: fn(fn([u8]))) -> List<Text> {
   var output = List<u8>()
-  write(audits.replay(rules, recorded.wakes), bytes => output.extend(bytes))
+  writer(bytes => output.extend(bytes))
   output.utf8_lossy().lines().map(line => copy line)
+}
+
+fn report_on(rule_lines: [Str], wake_lines: [Str]) -> List<Text> {
+  lines_from(add => write(audits.replay(rules_of(rule_lines), wakes_of(wake_lines)), add))
+}
+
+fn comparison_of(old_lines: [Str], new_lines: [Str], wake_lines: [Str]) -> List<Text> {
+  lines_from(add => write_comparison(edit_of(old_lines, new_lines, wake_lines).compared(), add))
 }
 
 test "rules that agree are all shown" {
@@ -71,17 +76,6 @@ test "with no wakes, every rule is flagged" {
     "  rule line 1: true -> any",
     "    matched 0 wakes",
   ]
-}
-
-// Like `report_on`, for a comparison.
-fn comparison_of(old_lines: [Str], new_lines: [Str], wake_lines: [Str]) -> List<Text> {
-  recorded = traces.parse("fields lid, power, charge\n{wake_lines.join("\n")}\n".bytes)
-  old_rules = policy.parse(old_lines.join("\n").bytes, recorded.fields)
-  new_rules = policy.parse(new_lines.join("\n").bytes, recorded.fields)
-  var output = List<u8>()
-  comparison = comparisons.compare(old_rules, new_rules, recorded.wakes)
-  write_comparison(comparison, bytes => output.extend(bytes))
-  output.utf8_lossy().lines().map(line => copy line)
 }
 
 test "a comparison shows each rule with its own file's line number, text and counts" {

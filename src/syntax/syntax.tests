@@ -1,3 +1,9 @@
+// Returns the line and the message that `parse` refuses the file with, or "accepted".
+pub fn refusal<T: Owned>(parse: fn([u8]) -> T fails Mistake, file: Str) -> Text {
+  _ = parse(file.bytes) catch mistake { return "{mistake.line}: {mistake.message}" }
+  "accepted"
+}
+
 fn list_in(text: Str) -> List<Text> {
   var reader = Line { number: 7, text }.reader()
   reader.word_list("a name").map(word => word.text)

@@ -1,10 +1,7 @@
+import syntax { refusal }
+
 fn recorded(value: Str) -> Value? {
   parse("fields x\n23:41 alarm x={value}\n".bytes).wakes[0].state.get("x")
-}
-
-fn refusal(file: Str) -> Text {
-  _ = parse(file.bytes) catch mistake { return "{mistake.line}: {mistake.message}" }
-  "accepted"
 }
 
 test "a trace has its fields, and its wakes in the order that they're written" {
@@ -57,14 +54,15 @@ test "a quoted value has the escapes of a condition" {
 test "a null isn't recorded" { expect recorded("null") is none }
 
 test "a bad declaration is refused" {
-  expect refusal(each("\n", "# empty\n", "1:00 usb lid=open\n")) == "1: {expected_declaration}"
-  expect refusal("\nfields\n") == "2: expected a field's name"
-  expect refusal("fields lid, lid\n") == "1: the field `lid` is declared twice"
+  expect refusal(parse, each("\n", "# empty\n", "1:00 usb lid=open\n"))
+    == "1: {expected_declaration}"
+  expect refusal(parse, "\nfields\n") == "2: expected a field's name"
+  expect refusal(parse, "fields lid, lid\n") == "1: the field `lid` is declared twice"
 }
 
 test "a second declaration, as in two traces joined together, isn't read as a wake" {
   declaration = each("fields lid", "FIELDS lid, power")
-  expect refusal("{declaration}\n1:00 usb\n{declaration}\n2:00 usb\n")
+  expect refusal(parse, "{declaration}\n1:00 usb\n{declaration}\n2:00 usb\n")
     == "3: a trace declares its fields only once"
 }
 
@@ -79,7 +77,7 @@ test "a bad wake is refused with its line" {
     ("1:00 usb lid=open,power=ac", "expected field=value"),
     ("1:00 usb lid=\"open", "expected a closing quote"),
   )
-  expect refusal("fields lid, power\n0:00 usb\n{wake}\n") == "3: {message}"
+  expect refusal(parse, "fields lid, power\n0:00 usb\n{wake}\n") == "3: {message}"
 }
 
 test "a line that's cut short is blamed before a bad wake, but after an earlier unreadable line" {
