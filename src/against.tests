@@ -1,26 +1,8 @@
 // These tests run the real main with `--against`, on a simulated machine.
 import server/scenarios { CommandResult, run_command }
-import ./main
+import ./command/machine { expect_comparison, refused, with_files }
 
-const command = "--against old.rules new.rules night.trace"
-
-fn with_files(old_rules: Str, new_rules: Str, wakes: Str, scene: fn()) {
-  files = [
-    ("old.rules", old_rules.bytes),
-    ("new.rules", new_rules.bytes),
-    ("night.trace", wakes.bytes),
-  ]
-  scenarios.run(main.main, autostart: false, files: files, scene)
-}
-
-// Tries the trace both as a file and on standard input.
-fn expect_result(old_rules: Str, new_rules: Str, wakes: Str, expected: CommandResult) {
-  with_files(old_rules, new_rules, wakes, () => {
-    expect run_command(command) == expected
-    expect run_command("new.rules - --against=old.rules", input: wakes) == expected
-    expect run_command("--against old.rules new.rules -", input: wakes) == expected
-  })
-}
+const command = "--against old.rules rules trace"
 
 test "an added rule is shown with the verdict that it changed" with scenarios {
   old_rules = "true -> any\n"
@@ -59,7 +41,7 @@ test "an added rule is shown with the verdict that it changed" with scenarios {
     Kept rules that no longer decide a wake: 0
 
     """
-  expect_result(old_rules, new_rules, wakes, CommandResult { exit_code: 1, stdout })
+  expect_comparison(old_rules, new_rules, wakes, CommandResult { exit_code: 1, stdout })
 }
 
 test "changes in both directions are shown with their conflicts and undecided rules"
@@ -137,7 +119,7 @@ test "changes in both directions are shown with their conflicts and undecided ru
     Kept rules that no longer decide a wake: 0
 
     """
-  expect_result(old_rules, new_rules, wakes, CommandResult { exit_code: 1, stdout })
+  expect_comparison(old_rules, new_rules, wakes, CommandResult { exit_code: 1, stdout })
 }
 
 test "tidying the rules changes nothing, and exits with 0 although a wake is blocked"
@@ -176,7 +158,7 @@ test "tidying the rules changes nothing, and exits with 0 although a wake is blo
     Kept rules that no longer decide a wake: 0
 
     """
-  expect_result(old_rules, new_rules, wakes, CommandResult { exit_code: 0, stdout })
+  expect_comparison(old_rules, new_rules, wakes, CommandResult { exit_code: 0, stdout })
 }
 
 test "edits that went untried are shown, and so is a kept rule that gave way" with scenarios {
@@ -231,7 +213,7 @@ test "edits that went untried are shown, and so is a kept rule that gave way" wi
         matched 2 wakes, but gave way to more specific rules
 
     """
-  expect_result(old_rules, new_rules, wakes, CommandResult { exit_code: 1, stdout })
+  expect_comparison(old_rules, new_rules, wakes, CommandResult { exit_code: 1, stdout })
 }
 
 test "a rule with other sources is removed and added, though no verdict changes" with scenarios {
@@ -269,7 +251,7 @@ test "a rule with other sources is removed and added, though no verdict changes"
     Kept rules that no longer decide a wake: 0
 
     """
-  expect_result(old_rules, new_rules, wakes, CommandResult { exit_code: 0, stdout })
+  expect_comparison(old_rules, new_rules, wakes, CommandResult { exit_code: 0, stdout })
 }
 
 test "an empty rule file can be compared, on a trace with no wakes" with scenarios {
@@ -292,7 +274,7 @@ test "an empty rule file can be compared, on a trace with no wakes" with scenari
     Kept rules that no longer decide a wake: 0
 
     """
-  expect_result(old_rules, new_rules, wakes, CommandResult { exit_code: 0, stdout })
+  expect_comparison(old_rules, new_rules, wakes, CommandResult { exit_code: 0, stdout })
 }
 
 test "a tidied rule is neither removed nor added" with scenarios {
@@ -331,7 +313,7 @@ test "a tidied rule is neither removed nor added" with scenarios {
     Kept rules that no longer decide a wake: 0
 
     """
-  expect_result(old_rules, new_rules, wakes, CommandResult { exit_code: 0, stdout })
+  expect_comparison(old_rules, new_rules, wakes, CommandResult { exit_code: 0, stdout })
 }
 
 test "the one real edit among tidied rules is the only one shown" with scenarios {
@@ -383,7 +365,7 @@ test "the one real edit among tidied rules is the only one shown" with scenarios
     Kept rules that no longer decide a wake: 0
 
     """
-  expect_result(old_rules, new_rules, wakes, CommandResult { exit_code: 1, stdout })
+  expect_comparison(old_rules, new_rules, wakes, CommandResult { exit_code: 1, stdout })
 }
 
 test "a tidied rule that no longer decides a wake is shown as RULES has it" with scenarios {
@@ -422,7 +404,7 @@ test "a tidied rule that no longer decides a wake is shown as RULES has it" with
         matched 2 wakes, but gave way to more specific rules
 
     """
-  expect_result(old_rules, new_rules, wakes, CommandResult { exit_code: 0, stdout })
+  expect_comparison(old_rules, new_rules, wakes, CommandResult { exit_code: 0, stdout })
 }
 
 test "any other difference in a condition still makes a different rule" with scenarios {
@@ -476,7 +458,7 @@ test "any other difference in a condition still makes a different rule" with sce
     Kept rules that no longer decide a wake: 0
 
     """
-  expect_result(old_rules, new_rules, wakes, CommandResult { exit_code: 0, stdout })
+  expect_comparison(old_rules, new_rules, wakes, CommandResult { exit_code: 0, stdout })
 }
 
 test "copies that were tidied differently are still copies" with scenarios {
@@ -523,7 +505,7 @@ test "copies that were tidied differently are still copies" with scenarios {
     Kept rules that no longer decide a wake: 0
 
     """
-  expect_result(old_rules, new_rules, wakes, CommandResult { exit_code: 1, stdout })
+  expect_comparison(old_rules, new_rules, wakes, CommandResult { exit_code: 1, stdout })
 }
 
 test "a change of case or spacing that changes a verdict is shown as an edit" with scenarios {
@@ -580,7 +562,7 @@ test "a change of case or spacing that changes a verdict is shown as an edit" wi
     Kept rules that no longer decide a wake: 0
 
     """
-  expect_result(old_rules, new_rules, wakes, CommandResult { exit_code: 1, stdout })
+  expect_comparison(old_rules, new_rules, wakes, CommandResult { exit_code: 1, stdout })
 }
 
 test "a removed or added rule says how many wakes it couldn't judge" with scenarios {
@@ -624,7 +606,7 @@ test "a removed or added rule says how many wakes it couldn't judge" with scenar
     Kept rules that no longer decide a wake: 0
 
     """
-  expect_result(old_rules, new_rules, wakes, CommandResult { exit_code: 0, stdout })
+  expect_comparison(old_rules, new_rules, wakes, CommandResult { exit_code: 0, stdout })
 }
 
 test "a form feed or a vertical tab in a condition is spacing" with scenarios {
@@ -668,11 +650,7 @@ test "a form feed or a vertical tab in a condition is spacing" with scenarios {
     Kept rules that no longer decide a wake: 0
 
     """
-  expect_result(old_rules, new_rules, wakes, CommandResult { exit_code: 1, stdout })
-}
-
-fn refused(message: Str) -> CommandResult {
-  CommandResult { exit_code: 2, stderr: "wake-audit: {message}\n" }
+  expect_comparison(old_rules, new_rules, wakes, CommandResult { exit_code: 1, stdout })
 }
 
 const one_wake = "fields lid\n01:17 usb lid=closed\n"
@@ -689,8 +667,8 @@ test "OLD is checked just as RULES is" with scenarios {
     ),
     ("true -> any\n# in a bag\u{0}\n", "this line has the control character U+0000"),
   )
-  expect_result(bad_rules, "true -> any\n", one_wake, refused("old.rules: line 2: {message}"))
-  expect_result("true -> any\n", bad_rules, one_wake, refused("new.rules: line 2: {message}"))
+  expect_comparison(bad_rules, "true -> any\n", one_wake, refused("old.rules: line 2: {message}"))
+  expect_comparison("true -> any\n", bad_rules, one_wake, refused("rules: line 2: {message}"))
 }
 
 test "a text that's ordered in OLD is refused too" with scenarios {
@@ -700,38 +678,37 @@ test "a text that's ordered in OLD is refused too" with scenarios {
     "old.rules: line 3: amounts have to be recorded as numbers. The text `7:00` can't be ordered, "
       + "since it isn't a clock time such as 22:00"
   )
-  expect_result(old_rules, "clock < \"07:00\" -> alarm\n", wakes, expected)
+  expect_comparison(old_rules, "clock < \"07:00\" -> alarm\n", wakes, expected)
 }
 
 test "the trace is read first, then RULES, and then OLD" with scenarios {
   (old_rules, new_rules) = ("docked -> any\n", "true -> any\n\nlid = \"closed\"\n")
   no_arrow =
-    refused("new.rules: line 3: expected `condition -> sources`, with the arrow outside any quotes")
-  with_files(old_rules, new_rules, one_wake, () => {
+    refused("rules: line 3: expected `condition -> sources`, with the arrow outside any quotes")
+  with_files(new_rules, one_wake, old_rules: old_rules.bytes, () => {
     expect run_command(command) == no_arrow
-    expect run_command("--against absent new.rules night.trace") == no_arrow
-    expect run_command("--against old.rules new.rules -", input: "fields\n")
+    expect run_command("--against absent rules trace") == no_arrow
+    expect run_command("--against old.rules rules -", input: "fields\n")
       == refused("standard input: line 1: expected a field's name")
   })
 }
 
 test "a missing OLD is refused by name" with scenarios {
-  with_files("", "true -> any", one_wake, () => {
-    expect run_command("--against absent new.rules night.trace")
-      == refused("absent: no such file or folder")
+  with_files("true -> any", one_wake, () => {
+    expect run_command("--against absent rules trace") == refused("absent: no such file or folder")
   })
 }
 
 test "the option is refused if it's given twice, or without a file" with scenarios {
   arguments = each(
     "--against old.rules {command}",
-    "{command} --against=new.rules",
-    "new.rules night.trace --against",
-    "--against= new.rules night.trace",
-    "--against - new.rules night.trace",
-    "--against new.rules night.trace",
+    "{command} --against=rules",
+    "rules trace --against",
+    "--against= rules trace",
+    "--against - rules trace",
+    "--against rules trace",
   )
-  with_files("true -> any", "true -> any", one_wake, () => {
+  with_files("true -> any", one_wake, old_rules: "true -> any".bytes, () => {
     result = run_command(arguments)
     expect result.exit_code == 2 and result.stdout == "" and result.stderr != ""
   })
@@ -792,5 +769,5 @@ test "a caseless text can change its case and be kept, but not its spacing" with
     Kept rules that no longer decide a wake: 0
 
     """
-  expect_result(old_rules, new_rules, wakes, CommandResult { exit_code: 1, stdout })
+  expect_comparison(old_rules, new_rules, wakes, CommandResult { exit_code: 1, stdout })
 }

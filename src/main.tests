@@ -1,14 +1,6 @@
 // These tests run the real main on a simulated machine.
 import server/scenarios { CommandResult, run_command, start_command, write_file }
-
-fn with_files(rule_text: Str, trace_text: Str, scene: fn()) {
-  files = [("rules", rule_text.bytes), ("trace", trace_text.bytes)]
-  scenarios.run(main, autostart: false, files: files, scene)
-}
-
-fn refused(message: Str) -> CommandResult {
-  CommandResult { exit_code: 2, stderr: "wake-audit: {message}\n" }
-}
+import ./command/machine { expect_audit, refused, with_files }
 
 const example_rules: Str = embed "../examples/laptop.rules"
 const example_trace: Str = embed "../examples/night.trace"
@@ -48,11 +40,10 @@ test "a bad or missing trace is refused by name" with scenarios {
 }
 
 test "a rule with an undeclared field is refused, and nothing is audited" with scenarios {
-  with_files("true -> any\n\nlid = closed -> none", "fields lid\n1:00 usb lid=open\n", () => {
-    expect run_command("rules trace") == refused(
-      "rules: line 3: `closed` isn't one of the trace's fields (lid). If it's a value, put it in quotes"
-    )
-  })
+  expected = refused(
+    "rules: line 3: `closed` isn't one of the trace's fields (lid). If it's a value, put it in quotes"
+  )
+  expect_audit("true -> any\n\nlid = closed -> none", "fields lid\n1:00 usb lid=open\n", expected)
 }
 
 // Changes one byte of a file, or cuts the file off there.
@@ -100,10 +91,11 @@ test "a no-break space after a value doesn't get a wake past its rule" with scen
 }
 
 test "two joined traces are refused, even if each begins with a byte-order mark" with scenarios {
-  with_files("true -> any", "\u{feff}fields lid\n1:00 usb\n".repeat(2), () => {
-    expect run_command("rules trace")
-      == refused("trace: line 3: a trace declares its fields only once")
-  })
+  expect_audit(
+    "true -> any",
+    "\u{feff}fields lid\n1:00 usb\n".repeat(2),
+    refused("trace: line 3: a trace declares its fields only once"),
+  )
 }
 
 const cut_short = "this line may be cut short. If it's whole, it needs a line ending"
@@ -119,9 +111,7 @@ test "a trace whose lines end in CR isn't passed as having no wakes" with scenar
 
 test "a rule isn't lost in the comment above it" with scenarios {
   rules = "true -> any\n# in a bag\rlid = \"closed\" -> none\n"
-  with_files(rules, "fields lid\n1:00 usb lid=closed\n", () => {
-    expect run_command("rules trace") == refused("rules: line 2: {hidden_line}")
-  })
+  expect_audit(rules, "fields lid\n1:00 usb lid=closed\n", refused("rules: line 2: {hidden_line}"))
 }
 
 const bag_rules = "true -> any\nlid = \"closed\" -> alarm\n"
@@ -135,9 +125,7 @@ test "a trace whose last line lacks its ending is refused, whatever that line is
     (" ", 1),
     ("", 1),
   )
-  with_files(bag_rules, trace_text, () => {
-    expect run_command("rules trace") == refused("trace: line {line}: {cut_short}")
-  })
+  expect_audit(bag_rules, trace_text, refused("trace: line {line}: {cut_short}"))
 }
 
 test "a trace that's cut short is refused on standard input too" with scenarios {
@@ -176,16 +164,16 @@ test "a control character doesn't hide a wake or get it past its rule" with scen
     ("03:12 usb lid=closed\u{9b}\u{0}\n", "U+009B"),
     ("\u{0}\u{0}\u{0}\u{0}", "U+0000"),
   )
-  with_files(bag_rules, "fields lid\n{line}", () => {
-    expect run_command("rules trace") == refused("trace: line 2: {control(number)}")
-  })
+  expect_audit(bag_rules, "fields lid\n{line}", refused("trace: line 2: {control(number)}"))
 }
 
 test "a rule isn't lost behind NULs in a comment" with scenarios {
   rules = "true -> any\n# in a bag\u{0}\u{0}lid = \"closed\" -> alarm\n"
-  with_files(rules, "fields lid\n03:12 usb lid=closed\n", () => {
-    expect run_command("rules trace") == refused("rules: line 2: {control("U+0000")}")
-  })
+  expect_audit(
+    rules,
+    "fields lid\n03:12 usb lid=closed\n",
+    refused("rules: line 2: {control("U+0000")}"),
+  )
 }
 
 test "the trace's earliest damaged line is blamed before any other mistake" with scenarios {
@@ -196,19 +184,16 @@ test "the trace's earliest damaged line is blamed before any other mistake" with
     "04:00 usb lid=closed\u{0}",
     "05:00 usb lid=clo",
   ].join("\n")
-  with_files(each(bag_rules, "\u{0}"), trace_text, () => {
-    expect run_command("rules trace") == refused("trace: line 3: {control("U+001B")}")
-  })
+  expect_audit(each(bag_rules, "\u{0}"), trace_text, refused("trace: line 3: {control("U+001B")}"))
 }
 
 test "an amount in quotes is refused, and gives no verdict" with scenarios {
   rules = "true -> none\ncharge > \"20%\" -> any\ndocked -> any\n"
-  with_files(rules, "fields charge\n01:17 usb charge=7%\n03:12 usb charge=100%\n", () => {
-    expect run_command("rules trace") == refused(
-      "rules: line 2: amounts have to be recorded as numbers. The text `20%` can't be ordered, "
-        + "since it isn't a clock time such as 22:00"
-    )
-  })
+  expected = refused(
+    "rules: line 2: amounts have to be recorded as numbers. The text `20%` can't be ordered, "
+      + "since it isn't a clock time such as 22:00"
+  )
+  expect_audit(rules, "fields charge\n01:17 usb charge=7%\n03:12 usb charge=100%\n", expected)
 }
 
 test "clock times, and two fields that hold texts, are ordered by their bytes" with scenarios {
@@ -244,9 +229,7 @@ test "clock times, and two fields that hold texts, are ordered by their bytes" w
     Rules that never decided a wake: 0
 
     """
-  with_files(rules, wakes, () => {
-    expect run_command("rules trace") == CommandResult { exit_code: 1, stdout }
-  })
+  expect_audit(rules, wakes, CommandResult { exit_code: 1, stdout })
 }
 
 test "a time in a trace can lack its seconds, or be at either end of the calendar" with scenarios {
@@ -296,18 +279,15 @@ test "a time in a trace can lack its seconds, or be at either end of the calenda
     Rules that never decided a wake: 0
 
     """
-  with_files(rules, wakes, () => {
-    expect run_command("rules trace") == CommandResult { exit_code: 1, stdout }
-  })
+  expect_audit(rules, wakes, CommandResult { exit_code: 1, stdout })
 }
 
 test "a rule with a number past the limit is refused" with scenarios {
   rules = "x in (1e999999999, -1e-999999999, 0) -> alarm\nx = 1e99999999999999999998 -> any\n"
-  with_files(rules, "fields x\n03:12 usb x=1e99999999999999999999\n", () => {
-    expect run_command("rules trace") == refused(
-      "rules: line 2: a number, sign aside, has to be zero or from 1e-999999999 to 1e999999999"
-    )
-  })
+  expected = refused(
+    "rules: line 2: a number, sign aside, has to be zero or from 1e-999999999 to 1e999999999"
+  )
+  expect_audit(rules, "fields x\n03:12 usb x=1e99999999999999999999\n", expected)
 }
 
 test "in a trace, a number past the limit is a text" with scenarios {
@@ -353,9 +333,7 @@ test "in a trace, a number past the limit is a text" with scenarios {
     Rules that never decided a wake: 0
 
     """
-  with_files(rules, wakes, () => {
-    expect run_command("rules trace") == CommandResult { exit_code: 1, stdout }
-  })
+  expect_audit(rules, wakes, CommandResult { exit_code: 1, stdout })
 }
 
 test "naming a field twice doesn't win a tie, and a wake that no rule matches is denied"
@@ -391,9 +369,7 @@ test "naming a field twice doesn't win a tie, and a wake that no rule matches is
     Rules that never decided a wake: 0
 
     """
-  with_files(rules, wakes, () => {
-    expect run_command("rules trace") == CommandResult { exit_code: 1, stdout }
-  })
+  expect_audit(rules, wakes, CommandResult { exit_code: 1, stdout })
 }
 
 test "the exit code is 0 although a stricter rule lacks a field, or has a null for it"
@@ -429,9 +405,7 @@ test "the exit code is 0 although a stricter rule lacks a field, or has a null f
         matched 0 wakes; undecided for 1 wake
 
     """
-  with_files(rules, wakes, () => {
-    expect run_command("rules trace") == CommandResult { exit_code: 0, stdout }
-  })
+  expect_audit(rules, wakes, CommandResult { exit_code: 0, stdout })
 }
 
 test "a date means midnight in UTC, and not the whole day" with scenarios {
@@ -466,9 +440,7 @@ test "a date means midnight in UTC, and not the whole day" with scenarios {
     Rules that never decided a wake: 0
 
     """
-  with_files(rules, wakes, () => {
-    expect run_command("rules trace") == CommandResult { exit_code: 1, stdout }
-  })
+  expect_audit(rules, wakes, CommandResult { exit_code: 1, stdout })
 }
 
 test "different types only leave a rule undecided if its answer depends on them" with scenarios {
@@ -506,9 +478,7 @@ test "different types only leave a rule undecided if its answer depends on them"
     Rules that never decided a wake: 0
 
     """
-  with_files(rules, wakes, () => {
-    expect run_command("rules trace") == CommandResult { exit_code: 1, stdout }
-  })
+  expect_audit(rules, wakes, CommandResult { exit_code: 1, stdout })
 }
 
 test "a rule that's joined to a comment is lost, and quotes make a name or a text" with scenarios {
@@ -541,25 +511,23 @@ test "a rule that's joined to a comment is lost, and quotes make a name or a tex
     Rules that never decided a wake: 0
 
     """
-  with_files(rules, wakes, () => {
-    expect run_command("rules trace") == CommandResult { exit_code: 1, stdout }
-  })
+  expect_audit(rules, wakes, CommandResult { exit_code: 1, stdout })
 }
 
 test "an undeclared field is blamed before an amount in quotes" with scenarios {
   rules = "true -> any\n\ncharge > \"20%\" and docked -> any\n"
-  with_files(rules, "fields lid, charge\n01:17 usb lid=closed charge=7\n", () => {
-    expect run_command("rules trace") == refused(
-      "rules: line 3: `docked` isn't one of the trace's fields (lid, charge). "
-        + "If it's a value, put it in quotes"
-    )
-  })
+  expected = refused(
+    "rules: line 3: `docked` isn't one of the trace's fields (lid, charge). "
+      + "If it's a value, put it in quotes"
+  )
+  expect_audit(rules, "fields lid, charge\n01:17 usb lid=closed charge=7\n", expected)
 }
 
 test "a second declaration is refused, even if it has the same fields" with scenarios {
   wakes = "fields lid\n01:17 usb lid=closed\nfields lid\n03:12 usb lid=closed\n"
-  with_files("true -> any\n", wakes, () => {
-    expect run_command("rules trace")
-      == refused("trace: line 3: a trace declares its fields only once")
-  })
+  expect_audit(
+    "true -> any\n",
+    wakes,
+    refused("trace: line 3: a trace declares its fields only once"),
+  )
 }

@@ -1,7 +1,7 @@
 // Compares the whole command with a slow model of SPEC.md, which calls none of the program's code.
 // The world is small, so that rules often match and tie.
-import server/scenarios { CommandResult, run_command, write_file }
-import ./main
+import server/scenarios { CommandResult, run_command }
+import ./command/machine { expect_audit, refused, with_files }
 import ./model_layouts { Fillers, Layout, Spacing, Style, line_number, printed }
 import ./model_values { Comparison, Value, compared }
 
@@ -334,10 +334,6 @@ fn wakes_counted(count: Int) -> Text {
   if count == 1 { "1 wake" } else { "{count} wakes" }
 }
 
-fn refused(message: Str) -> CommandResult {
-  CommandResult { exit_code: 2, stderr: "wake-audit: {message}\n" }
-}
-
 fn World.wake_label(self, at: Size) -> Text {
   "trace line {@wake_line(at)}: {@wakes[at].layout.shown(@wakes[at].written())}"
 }
@@ -389,11 +385,7 @@ fn expect_as_model(world: World) {
   rules = flawless(world.rules)
   if rules.size < world.rules.size { expect_as_model(World { ..world, rules }) }
 
-  (rule_file, trace_file) = (world.rule_file(), world.trace_file())
-  files = [("rules", rule_file.bytes), ("trace", trace_file.bytes)]
-  scenarios.run(main.main, autostart: false, files: files, () => {
-    expect run_command("rules trace") == world.expected_result()
-  })
+  expect_audit(world.rule_file(), world.trace_file(), world.expected_result())
 }
 
 test "the report and the exit code are the model's" (
@@ -457,12 +449,9 @@ test "a trace that's cut is refused, or gives the report on the wakes that were 
   // Few cuts would fall at a line's end by chance, so the one before this cut is tried too.
   cut = trace_file.size - Int(lost) % (trace_file.size + 1)
   line_start = trace_file[..cut].find_last('\n').map(at => at + 1) else 0
-  scenarios.run(main.main, autostart: false, files: [("rules", rule_file.bytes)], () => {
-    for written in [trace_file[..cut], trace_file[..line_start]] {
-      write_file("trace", written)
-      expect run_command("rules trace") == world.result_after_crash(written)
-    }
-  })
+  for written in [trace_file[..cut], trace_file[..line_start]] {
+    expect_audit(rule_file, written, world.result_after_crash(written))
+  }
 }
 
 table Damage   | bytes: [u8]  | message: Str {
@@ -502,13 +491,7 @@ test "a file's earliest damage is blamed before its other mistakes, and the trac
       else world.trace_refusal()
       else first_damage("rules", rule_file, in_rules)
     expected = blamed.map(message => refused(message)) else world.expected_result()
-    (rules, wakes) = (damaged(rule_file, in_rules), damaged(trace_file, trace_damage))
-    scenarios.run(
-      main.main,
-      autostart: false,
-      files: [("rules", rules[..]), ("trace", wakes[..])],
-      () => { expect run_command("rules trace") == expected },
-    )
+    expect_audit(damaged(rule_file, in_rules), damaged(trace_file, trace_damage), expected)
   }
 }
 
@@ -654,9 +637,7 @@ fn expect_compared_as_model(before: World, new_rules: [ModelRule]) {
   }
 
   after = World { ..before, rules: new_rules }
-  (old_file, new_file, trace_file) = (before.rule_file(), after.rule_file(), after.trace_file())
-  files = [("old.rules", old_file.bytes), ("rules", new_file.bytes), ("trace", trace_file.bytes)]
-  scenarios.run(main.main, autostart: false, files: files, () => {
+  with_files(after.rule_file(), after.trace_file(), old_rules: before.rule_file().bytes, () => {
     expect run_command("--against old.rules rules trace")
       == Change { before, after }.expected_result()
   })
