@@ -2,6 +2,9 @@
 import server/scenarios { CommandResult, run_command }
 import ../main
 
+pub const example_rules: Str = embed "../../examples/laptop.rules"
+pub const example_trace: Str = embed "../../examples/night.trace"
+
 // Runs `scene` on a machine that has the files `rules` and `trace`, and `old.rules` if it's given.
 pub fn with_files(rules: [u8], wakes: [u8], old_rules: [u8]? = none, scene: fn()) {
   var files: List<(Str, [u8])> = [("rules", rules), ("trace", wakes)]
