@@ -1,5 +1,5 @@
 // The command line, the files that it names and the exit code. The tests of each rule are in
-// command/.
+// command/, and those against the slow models are in model/.
 import server/scenarios { CommandResult, run_command, start_command }
 import ./command/machine { example_rules, example_trace, refused, with_files }
 

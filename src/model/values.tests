@@ -32,16 +32,16 @@ pub table Value   | kind: Kind | rank: Int | spelling: Str {
   empty           | :text      | 0         | ""
 }
 
-pub table Comparison | symbol: Str {
-  equal              | "="
-  unequal            | "!="
-  less               | "<"
-  at_most            | "<="
-  greater            | ">"
-  at_least           | ">="
-  contains           | "contains"
-  starts_with        | "starts_with"
-  like               | "like"
+pub table Operator | symbol: Str {
+  equal            | "="
+  unequal          | "!="
+  less             | "<"
+  at_most          | "<="
+  greater          | ">"
+  at_least         | ">="
+  contains         | "contains"
+  starts_with      | "starts_with"
+  like             | "like"
 }
 
 pub fn Value.in_rule(self) -> Text {
@@ -58,13 +58,13 @@ pub fn Value.in_trace(self) -> Text {
 pub fn Value.can_be_ordered(self) -> Bool { @kind is not :text or self is :late | :early }
 
 // Returns none if the two can't be compared in that way.
-pub fn compared(left: Value, comparison: Comparison, right: Value) -> Bool? {
+pub fn compared(left: Value, operator: Operator, right: Value) -> Bool? {
   if left.kind != right.kind { return none }
-  if comparison is :contains | :starts_with | :like and left.kind is not :text { return none }
+  if operator is :contains | :starts_with | :like and left.kind is not :text { return none }
 
   (whole, part) = (left.spelling.lower_ascii(), right.spelling.lower_ascii())
   (is_less, is_greater) = (comes_before(left, right), comes_before(right, left))
-  match comparison {
+  match operator {
     :equal => not is_less and not is_greater
     :unequal => is_less or is_greater
     :less => is_less
