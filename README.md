@@ -84,31 +84,38 @@ U+001F and U+007F to U+009F, except tab, LF, VT, FF, CR and U+0085, which count 
 The audit is held in memory. A million wakes against 100 rules took about 7 seconds and 800 MB.
 
 ## Comparing two rule files
-To see what an edit of the rules does, give the old file with `--against`:
+To see what an edit of the rules does, give the old file with `--against`. In the first example, the
+rule for a low charge left out the alarm, and [examples/edited.rules](examples/edited.rules) adds it:
 
-    tmp/main --against old.rules new.rules night.trace
+    tmp/main --against examples/laptop.rules examples/edited.rules examples/night.trace
 
 That replays the trace under the old rules ("before") and the new ones ("after"), and prints this in
 place of the usual report:
 
-    Compared: 3 wakes, blocked 0 before and 1 after
-      usb: 2 wakes, blocked 0 before and 1 after
-      alarm: 1 wake, blocked 0 before and 0 after
+    Compared: 4 wakes, blocked 2 before and 1 after
+      alarm: 2 wakes, blocked 1 before and 0 after
+      keyboard: 1 wake, blocked 0 before and 0 after
+      usb: 1 wake, blocked 1 before and 1 after
 
-    Newly blocked: 1
-      trace line 3: 01:17 usb lid=closed
+    Newly blocked: 0
+
+    Newly allowed: 1
+      trace line 5: 2027-01-07T05:30Z alarm lid=closed power=battery charge=7 docked=false
         before:
-          by rule line 1: true -> any
+          equally specific rules disagree:
+            allowed by rule line 4: lid = "closed" and power = "battery" -> power_button, alarm
+            denied by rule line 5: lid = "closed" and charge < 10 -> power_button
         after:
-          by rule line 1: lid = "closed" -> alarm
+          by rule line 4: lid = "closed" and power = "battery" -> power_button, alarm
+          by rule line 5: lid = "closed" and charge < 10 -> power_button, alarm
 
-    Newly allowed: 0
-
-    Rules removed: 0
+    Rules removed: 1
+      rule line 5: lid = "closed" and charge < 10 -> power_button
+        decided 1 wake, of which 1 changed verdict
 
     Rules added: 1
-      rule line 1: lid = "closed" -> alarm
-        decided 2 wakes, of which 1 changed verdict
+      rule line 5: lid = "closed" and charge < 10 -> power_button, alarm
+        decided 1 wake, of which 1 changed verdict
 
     Kept rules that no longer decide a wake: 0
 

@@ -1,9 +1,12 @@
 // The command line, the files that it names and the exit code. The tests of each rule are in
 // command/, and those against the slow models are in model/.
 import server/scenarios { CommandResult, run_command, start_command }
-import ./command/machine { example_rules, example_trace, refused, with_files }
+import ./command/machine { example_rules, example_trace, expect_comparison, refused, with_files }
 
 const example_report: Str = embed "../examples/night.report"
+const edited_rules: Str = embed "../examples/edited.rules"
+const edited_report: Str = embed "../examples/edited.report"
+const readme: Str = embed "../README.md"
 
 test "the example gives its report, from a file or from standard input" with scenarios {
   with_files(example_rules, example_trace, () => {
@@ -11,6 +14,17 @@ test "the example gives its report, from a file or from standard input" with sce
     expect run_command("rules trace") == expected
     expect run_command("rules -", input: example_trace) == expected
   })
+}
+
+test "the example of --against gives its report" with scenarios {
+  expected = CommandResult { exit_code: 1, stdout: edited_report }
+  expect_comparison(example_rules, edited_rules, example_trace, expected)
+}
+
+test "README.md shows the examples' reports as they're printed" {
+  report = each(example_report, edited_report)
+  indented = report.lines().map(line => if line.is_empty() { "\n" } else { "    {line}\n" })
+  expect readme.contains(indented.join(""))
 }
 
 test "the exit code is 0 if no wake is blocked" with scenarios {
