@@ -1,8 +1,15 @@
 # Wake Policy Auditor
 
-Replays a recorded trace of a laptop's wakes against a file of wake-permission rules. It prints each
-wake's verdict with the rules that decided it, lists the wakes that the policy would have blocked,
-and flags the rules that never decided anything.
+This command helps you find out why a laptop woke up in a bag overnight. You give it a file of rules
+that say what may wake the machine in each state, such as only the power button and the alarm when
+the lid is closed on battery. You also give it a recorded trace of the wakes that happened.
+
+It replays each wake against the rules, and prints its verdict with the rules that decided it. Then
+it lists the wakes that the policy would have blocked, and flags the rules that never decided
+anything. It only reads the two files, and changes nothing on the laptop.
+
+## Running an audit
+From the top of the project, build the program, and give it the rule file and then the trace:
 
     stet build
     tmp/main examples/laptop.rules examples/night.trace
@@ -32,6 +39,8 @@ That prints:
       rule line 6: lid = "closed" and docked -> any
         matched 0 wakes; undecided for 1 wake
 
+So a USB device woke this laptop at 01:17 with its lid closed, and rule line 4 doesn't allow that.
+
 Give `-` as the trace to read it from standard input. The exit code is 0 if no wake is blocked, 1 if
 any is, 2 if the command line or a file is refused, and 3 if the report couldn't be written.
 
@@ -52,7 +61,7 @@ Each line is `condition -> sources`, as in [examples/laptop.rules](examples/lapt
   with any other is refused. In a trace such a word is a text, since it may be a serial number.
 - A version isn't a number: `1.10` is the number 1.1, which is less than `1.9`.
 - The sources are a list of names, or `any`, or `none`. Quote a name that has spaces. Check
-  their spelling: a misspelled source allows nothing, and isn't flagged.
+  their spelling: a source that no wake has isn't flagged, so a misspelled one just allows nothing.
 
 A rule's specificity is the number of distinct fields that its condition names. Only the most
 specific matching rules decide a wake, and it's allowed if they all allow its source. It's denied if
@@ -152,13 +161,25 @@ Both audits are held in memory. A million wakes against two files of 100 rules t
 and about 1 GB. Finding the same rules takes time in the square of their number, which was about 5
 seconds for two files of 20,000.
 
+## Limits to know about
+- A date means midnight in UTC, and not the whole day. So a wake with `at=2027-01-06T23:41Z` matches
+  neither `at = 2027-01-06` nor `at <= 2027-01-06`. To take in that whole day too, write
+  `at < 2027-01-07`.
+- The exit code can be 0 although a stricter rule was undecided for a wake, since the verdict comes
+  from the rules that do match. Under `true -> any` and `lid = "closed" and not docked -> none`, a
+  wake with `lid=closed` and no `docked` is allowed. The report has a note under that wake, but a
+  script that only reads the exit code won't see it.
+- If rule files are joined, as by `cat`, and the first ends in a comment with no line ending, the
+  next rule becomes part of that comment. That rule is lost with no warning, so end each file's last
+  line before you join them.
+
 ## What's proved
 The proofs cover what the program works out: which files it accepts, and the verdicts, lists and
 counts. They don't rule out a crash. Three jobs that they all rest on are only tested: reading the
 words of a line, saying whether a single comparison is true, and printing the answers. The next
-section has the details.
+section has the details. To check the proofs, run `stet prove`.
 
-Reading the files:
+### Reading the files
 - No rule or wake is skipped or made up. Each line that isn't blank, a comment or the trace's
   declaration becomes one, in order and under its own line number, or else the file is refused.
 - A damaged file is refused. Damage is a line that isn't UTF-8, a refused control character, or a
@@ -177,7 +198,8 @@ Reading the files:
   declaration. The line that's blamed is the first that's damaged or is a comment line that runs
   into another. If there's none, it's the first with any other mistake.
 
-Deciding, for any rules and wakes:
+### Deciding a wake
+These hold for any rules and any wakes.
 - Every wake gets exactly one verdict, and the blocked list has each denied wake once, and no other.
 - The rules that decide a wake are exactly the most specific ones that match it.
 - A wake is allowed exactly when some rule decides it and all that do allow its source. A matching
@@ -189,8 +211,10 @@ Deciding, for any rules and wakes:
 - A condition's answer follows from those of its comparisons. One false part makes an `and` false,
   and one true part makes an `or` true. Otherwise, if a part has no answer, nor does the whole.
 - A rule is flagged, once, exactly when it decided no wake.
+- The numbers of wakes that a rule matched, and that it was undecided for, are counted correctly.
 
-Comparing, for any two lists of rules and any wakes:
+### Comparing two audits
+These hold for any two lists of rules and any wakes.
 - A wake is listed as newly blocked exactly when it was allowed before and is denied after, and as
   newly allowed for the reverse. Each is listed once, in order.
 - Each such wake was decided by a removed rule before, or by an added rule after.
@@ -204,7 +228,7 @@ Comparing, for any two lists of rules and any wakes:
 - A kept rule is listed as no longer deciding a wake exactly when it decided one before and decides
   none after. Each is listed once, in order.
 
-The command:
+### Running the command
 - The rules are checked against the trace's own fields, and all the rules and wakes are replayed.
 - No part of the report is printed unless both files were accepted, or with `--against` all three.
 - If the report was written without an error, an audit's result is 0 if every wake is allowed, and
@@ -212,21 +236,24 @@ The command:
   exit code is only tested.
 
 ## What's only tested
-- Reading the words of a line: the declared fields, a wake's source and values, and a rule's
-  condition and sources. That includes accepting every line that's well formed, and finding the
-  right arrow in a line that has a `'`, a backtick or a backslash.
-- That a number, date or time means the same in a trace as in a condition, that a trace's time can
-  leave out its seconds, and that different numbers are never equal.
-- That the vertical tabs and form feeds which become spaces are those outside quotes and backticks.
-- Noticing that a comment runs into another line, as in a file whose lines end in CR.
-- Whether a single comparison is true of a wake, which Stet's `filters` library works out, and that
-  an `in` list of mixed types keeps its meaning when it's rewritten.
-- Which ways of writing a condition count as the same. So it's only tested that tidying a file shows
-  no rule as removed or added, and that extra parentheses or another kind of quote mark do.
-- The order of sources that have equally many changed verdicts.
-- Reading the command line, and which of its files is taken as the old one.
-- The text of both reports and of errors, and the exit codes. That includes printing each verdict,
-  list and count in its place, and the count in "matched 0 wakes".
+The tests check the following on examples and on generated input, but no proof covers them. To run
+the tests, use `stet test --scripts`.
+- The words of a line are read correctly, and every line that's well formed is accepted. That covers
+  the declared fields, a wake's source and values, and a rule's condition and sources. It also
+  covers finding the right arrow in a line that has a `'`, a backtick or a backslash.
+- A number, date or time means the same in a trace as in a condition. A trace's time can leave out
+  its seconds, and different numbers are never equal.
+- The vertical tabs and form feeds that become spaces are those outside quotes and backticks.
+- A comment that runs into another line is noticed, as in a file whose lines end in CR.
+- If a line has several mistakes, the message is about the one that [NOTES.md](NOTES.md) says.
+- Each single comparison gets the right answer for a wake, which Stet's `filters` library works out.
+  An `in` list of mixed types keeps its meaning when it's rewritten.
+- The ways of writing a condition that count as the same are those described above. So tidying a
+  file shows no rule as removed or added, while extra parentheses or another kind of quote mark do.
+- Sources that have equally many changed verdicts are listed in the order that they first appear.
+- The command line is read correctly, and the file after `--against` is taken as the old one.
+- Both reports and the errors have the right text, with each verdict, list and count in its place.
+  The program ends with the right exit code.
 
 Beside the examples, the tests compare the whole report, or the refusal, with a plain model. Its
 generated files have numbers, texts, dates, times, nulls, lists, every comparison, values of
