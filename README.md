@@ -94,7 +94,8 @@ The audit is held in memory. A million wakes against 100 rules took about 7 seco
 
 ## Comparing two rule files
 To see what an edit of the rules does, give the old file with `--against`. In the first example, the
-rule for a low charge left out the alarm, and [examples/edited.rules](examples/edited.rules) adds it:
+rule for a low charge left out the alarm, and [examples/edited.rules](examples/edited.rules) adds
+it:
 
     tmp/main --against examples/laptop.rules examples/edited.rules examples/night.trace
 
